@@ -1,0 +1,22 @@
+// A range of times that includes both of its ends. Times count from midnight, so the evening's are
+// negative. They're in milliseconds everywhere but inside a server's clock.
+pub data Span { earliest: Int, latest: Int } where earliest <= latest
+
+pub fn Span.new(earliest: Int, latest: Int) -> Span {
+  require earliest <= latest
+
+  Span { earliest, latest }
+}
+
+pub fn Span.has(self, time: Int) -> Bool { @earliest <= time <= @latest }
+
+pub fn Span.width(self) -> Int { @latest - @earliest }
+
+pub fn Span.middle(self) -> Int {
+  claim @has(result)
+
+  @earliest + @width() / 2
+}
+
+// The same range, counted from `origin`.
+pub fn Span.relative_to(self, origin: Int) -> Span { Span(@earliest - origin, @latest - origin) }

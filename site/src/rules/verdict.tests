@@ -1,0 +1,13 @@
+test "a range that only touches midnight is never late" {
+  expect judge(Span(-400, 0)) == :on_time
+  expect judge(Span(0, 0)) == :on_time
+  expect judge(Span(-400, 1)) == :uncertain
+  expect judge(Span(0, 400)) == :uncertain
+  expect judge(Span(1, 400)) == :late
+}
+
+test "only a sure verdict can be wrong" {
+  expect Verdict.late.is_wrong_for(0) and not Verdict.late.is_wrong_for(1)
+  expect Verdict.on_time.is_wrong_for(1) and not Verdict.on_time.is_wrong_for(0)
+  expect not Verdict.uncertain.is_wrong_for(each(-1, 0, 1))
+}
