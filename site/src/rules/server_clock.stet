@@ -1,0 +1,118 @@
+// A server's clock. It never sees the true time, but only its crystal's count and what the sources
+// reply. It counts in nanoseconds, where every change of speed is exact, so its state doesn't
+// depend on how time is cut into ticks.
+import ./marzullo { Agreement, find_agreement, votes_for }
+import ./span { Span }
+
+pub const nanos_per_milli = 1_000_000
+const nanos_per_micro = 1000
+
+// Speeds are in parts per thousand, which is also nanoseconds per microsecond.
+pub const max_slew = 50
+pub const crystal_tolerance = 5
+
+// A gap is spread over this many microseconds, unless that would take more than `max_slew`.
+const settling_time = 4_000_000
+
+type Slew = Int where 0 <= it <= max_slew
+
+pub type ServerClock {
+  pub readonly reading: Int,
+  // Where the true time could be. The reading may be outside this while it's being corrected.
+  pub readonly bounds: Span,
+  // How much the reading still has to gain, or to lose if this is negative.
+  pub readonly correction: Int = 0,
+  pub readonly slew: Slew = 0,
+  pub readonly agreement: Agreement? = none,
+}
+  claim @correction == 0 or @slew > 0
+
+// A clock that shows `time`, and is known to be within `error` of the truth, both in milliseconds.
+pub fn ServerClock.new(time: Int, error: Size) -> ServerClock {
+  ServerClock {
+    reading: time * nanos_per_milli,
+    bounds: in_nanos(Span(time - error, time + error)),
+  }
+}
+
+// Moves on by the microseconds that the crystal has counted.
+pub fn ServerClock.tick(edit self, counted: Size) {
+  spec nominal = counted * 1000
+
+  // It runs forward, within 5% of its crystal's speed.
+  claim 95 * nominal <= 100 * (@reading - old @reading) <= 105 * nominal
+
+  // All that it gains or loses comes off the correction, which shrinks until there's none.
+  claim @reading + @correction == old @reading + old @correction + nominal
+  claim 0 <= @correction <= old @correction or old @correction <= @correction <= 0
+  claim if counted > 0 and old @correction != 0 { @correction != old @correction }
+  claim if counted > 0 { is_wider(@bounds, old @bounds) }
+  claim @agreement == old @agreement
+
+  adjustment = @correction.clamp(-counted * @slew, counted * @slew)
+  @reading += counted * nanos_per_micro + adjustment
+  @correction -= adjustment
+  @bounds = Span(
+    @bounds.earliest + counted * (nanos_per_micro - crystal_tolerance),
+    @bounds.latest + counted * (nanos_per_micro + crystal_tolerance),
+  )
+}
+
+// Takes the replies to a poll of `asked` sources. This changes the clock's speed, and never its
+// reading. Without a majority it believes none of them, and finishes the correction that it had.
+pub fn ServerClock.hear(edit self, replies: [Span], asked: Size) {
+  claim @reading == old @reading
+  claim @is_synchronized() == (any time: Int { 2 * votes_for(replies, time) > asked })
+  claim if not @is_synchronized() { identical(self, ServerClock { ..old self, agreement: none }) }
+
+  // It aims at a time that has as many votes as any.
+  claim if @is_synchronized() {
+    every time: Int {
+      votes_for(replies, time) <= votes_for(replies, (@reading + @correction) / nanos_per_milli)
+    }
+  }
+
+  claim every time: Int {
+    if 2 * votes_for(replies, time) > asked { @allows(time) }
+  }
+
+  @agreement = find_agreement(replies, asked)
+  found = @agreement else return
+  correction = found.best.middle() * nanos_per_milli - @reading
+  @bounds = in_nanos(found.possible)
+  @slew = min(correction.abs().ceil_div(settling_time), max_slew)
+  @correction = correction
+}
+
+// A fault throws the reading forward. The clock can only get back by running slow.
+pub fn ServerClock.jump_ahead(edit self, millis: Size) { @reading += millis * nanos_per_milli }
+
+pub fn ServerClock.is_synchronized(self) -> Bool { @agreement is not none }
+
+// The reading in milliseconds.
+pub fn ServerClock.stamp(self) -> Int { @reading.floor_div(nanos_per_milli) }
+
+// The bounds in milliseconds, rounded outward so that no possible time is lost.
+pub fn ServerClock.possible(self) -> Span {
+  claim every time: Int {
+    if @allows(time) { result.has(time) }
+  }
+
+  Span(@bounds.earliest.floor_div(nanos_per_milli), @bounds.latest.ceil_div(nanos_per_milli))
+}
+
+// How far the true time may be from the middle of the bounds, in milliseconds.
+pub fn ServerClock.uncertainty(self) -> Int { @bounds.width().ceil_div(2 * nanos_per_milli) }
+
+// How much faster than its crystal the clock is running, in parts per thousand.
+pub fn ServerClock.speed_change(self) -> Int { @correction.clamp(-1, 1) * @slew }
+
+pub spec fn ServerClock.allows(self, time: Int) -> Bool {
+  @bounds.earliest <= time * nanos_per_milli <= @bounds.latest
+}
+
+fn in_nanos(span: Span) -> Span {
+  Span(span.earliest * nanos_per_milli, span.latest * nanos_per_milli)
+}
+
+pub spec fn is_wider(a: Span, b: Span) -> Bool { a.latest - a.earliest > b.latest - b.earliest }

@@ -1,0 +1,47 @@
+const second = 1_000_000
+const around_zero = [Span(-100, 100), Span(-100, 100), Span(-100, 100)]
+
+test "a clock that's a second ahead runs 5% slow for twenty seconds" {
+  var clock = ServerClock(1000, 2000)
+  clock.hear(around_zero, 3)
+  expect (clock.stamp(), clock.speed_change()) == (1000, -50)
+  clock.tick(10 * second)
+  expect clock.stamp() == 10_500
+  clock.tick(15 * second)
+  expect (clock.stamp(), clock.speed_change()) == (25_000, 0)
+}
+
+test "a small gap is spread over four seconds" {
+  var clock = ServerClock(-40, 2000)
+  clock.hear(around_zero, 3)
+  clock.tick(2 * second)
+  expect (clock.stamp(), clock.speed_change()) == (1980, 10)
+}
+
+test "without a majority the uncertainty grows by 5 ms a second, until one returns" {
+  var clock = ServerClock(0, 2000)
+  expect not clock.is_synchronized()
+  clock.hear(around_zero, 3)
+  clock.hear([Span(-1, 1)], 3)
+  clock.tick(60 * second)
+  expect (clock.is_synchronized(), clock.uncertainty()) == (false, 400)
+  expect clock.possible() == Span(59_600, 60_400)
+  clock.hear([Span(59_990, 60_010)], 1)
+  expect (clock.is_synchronized(), clock.uncertainty()) == (true, 10)
+}
+
+test "the possible range is rounded outward" {
+  var clock = ServerClock(-10, 0)
+  clock.tick(1000)
+  expect clock.possible() == Span(-10, -8)
+}
+
+test "two ticks do what one long one does" (offset: i16, first: u32, then: u32) {
+  var twice = ServerClock(offset, 40_000)
+  twice.hear(around_zero, 3)
+  var once = copy twice
+  twice.tick(first)
+  twice.tick(then)
+  once.tick(Int(first) + then)
+  expect once == twice
+}
