@@ -1,0 +1,86 @@
+// A court server, as the simulation sees it: its clock, the true time that the clock can't see, and
+// the filings that it has stamped.
+import ./marzullo { majority_of, votes_for }
+import ./server_clock { ServerClock, is_wider }
+import ./span { Span }
+import ./verdict { Verdict, deadline, judge }
+
+// How many milliseconds a crystal gains each second. It's within the tolerance that the clock
+// allows for, and about a hundred times a real crystal's, so that it shows in minutes.
+pub const max_drift = 4
+pub type Drift = Int where -max_drift <= it <= max_drift
+
+// A server knows that it started up no further than this from the true time, in milliseconds.
+const boot_error = 1000
+pub type BootOffset = Int where -boot_error <= it <= boot_error
+
+pub data Filing { number: Int, stamp: Int, possible: Span, was_synchronized: Bool, arrived: Int }
+
+pub fn Filing.verdict(self) -> Verdict { judge(@possible) }
+
+pub type Server {
+  pub readonly now: Int,
+  pub readonly clock: ServerClock,
+  pub drift: Drift,
+  pub readonly filings: List<Filing> = [],
+  // Whether it has ever synchronized while no majority of its sources was telling the truth.
+  pub readonly was_misled: Bool = false,
+}
+  // Its stamps never run backward.
+  claim every later in 0..@filings.size {
+    every earlier in 0..later { @filings[earlier].stamp <= @filings[later].stamp }
+  }
+  claim every filing in @filings { filing.stamp <= @clock.stamp() }
+  // Unless it was misled, nobody who filed in time is called late, and nobody late is called on
+  // time.
+  claim @was_misled or every filing in @filings {
+    filing.verdict() != if filing.arrived <= deadline { Verdict.late } else { Verdict.on_time }
+  }
+  claim @was_misled or @clock.allows(@now)
+
+pub fn Server.new(now: Int, offset: BootOffset, drift: Drift) -> Server {
+  claim not result.was_misled
+
+  Server { now, clock: ServerClock(now + offset, boot_error), drift }
+}
+
+pub fn Server.run_for(edit self, millis: Size) {
+  claim @clock.stamp() >= old @clock.stamp()
+  claim if millis > 0 { is_wider(@clock.bounds, old @clock.bounds) }
+  claim @was_misled == old @was_misled
+
+  @clock.tick(millis * (1000 + @drift))
+  @now += millis
+}
+
+pub fn Server.hear(edit self, replies: [Span], asked: Size) {
+  spec is_truthful = 2 * votes_for(replies, old @now) > asked
+  claim @was_misled == (old @was_misled or (@clock.is_synchronized() and not is_truthful))
+
+  @clock.hear(replies, asked)
+  if @clock.is_synchronized() and votes_for(replies, @now) < majority_of(asked) {
+    @was_misled = true
+  }
+}
+
+pub fn Server.jump_ahead(edit self, millis: Size) {
+  claim @was_misled == old @was_misled
+
+  @clock.jump_ahead(millis)
+}
+
+pub fn Server.stamp_filing(edit self, number: Int) {
+  claim @filings.size == old @filings.size + 1 and @filings.last()?.arrived == @now
+  claim @was_misled == old @was_misled
+
+  @filings.push(Filing {
+    number,
+    stamp: @clock.stamp(),
+    possible: @clock.possible(),
+    was_synchronized: @clock.is_synchronized(),
+    arrived: @now,
+  })
+}
+
+// How far ahead of the true time its clock is, in milliseconds.
+pub fn Server.error(self) -> Int { @clock.stamp() - @now }

@@ -1,0 +1,28 @@
+test "a crystal that gains 3 ms a second is 180 ms ahead after a minute" {
+  var server = Server(0, 0, 3)
+  server.run_for(60_000)
+  expect server.error() == 180
+}
+
+test "a filing that's stamped after midnight by a fast clock can still be surely on time" {
+  var server = Server(-500, 900, 0)
+  server.hear([Span(-600, -400)], 1)
+  server.stamp_filing(1)
+  expect (server.filings[0].stamp, server.filings[0].verdict()) == (400, :on_time)
+}
+
+test "a lying majority misleads a server into calling a timely filing late" {
+  var server = Server(-500, 0, 0)
+  server.hear([Span(-600, -400), Span(300, 500), Span(300, 500)], 3)
+  server.stamp_filing(1)
+  expect server.was_misled and server.filings[0].verdict() == :late
+}
+
+test "being told that it's an hour earlier doesn't turn the stamps back" {
+  var server = Server(0, 0, 0)
+  server.stamp_filing(1)
+  server.hear([Span(-3_600_000, -3_600_000)], 1)
+  server.run_for(100)
+  server.stamp_filing(2)
+  expect server.filings.map(filing => filing.stamp) == [0, 95]
+}
