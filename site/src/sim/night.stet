@@ -1,0 +1,81 @@
+// The whole court through one night. Nothing here is left to chance or to the frame rate, so the
+// same actions at the same times always give the same night.
+import ../rules/server { Drift }
+import ./source { Condition, Lie, Source }
+import ./station { Office, Standing, Station, poll_interval }
+
+pub const night_start = -240_000
+pub const night_end = 20_000
+pub const jump_size = 1000
+const sample_interval = 1000
+
+pub type Action =
+  | set_lie(Source, Lie)
+  | set_lagging(Source, Bool)
+  | set_silent(Source, Bool)
+  | set_removed(Source, Bool)
+  | set_unplugged(Office, Bool)
+  | set_drift(Office, Drift)
+  | jump(Office)
+  | file(Office, title: Text)
+
+pub type Night {
+  pub readonly now: Int = night_start,
+  pub readonly conditions: List<Condition>,
+  pub readonly stations: List<Station>,
+  // The title of each filing so far. Filings are numbered from 1, in this order.
+  pub readonly titles: List<Text> = [],
+}
+
+pub fn Night.new() -> Night {
+  var night = Night {
+    conditions: Source.all.map(_ => Condition {}),
+    stations: Office.all.map(office => Station(office, night_start)),
+  }
+
+  night.do_what_is_due()
+  night
+}
+
+pub fn Night.standing_of(self, source: Source, office: Office) -> Standing {
+  @stations[Int(office)].standing_of(source, @conditions[Int(source)])
+}
+
+pub fn Night.run_to(edit self, time: Int) {
+  while @now < time {
+    step = min(time - @now, sample_interval - @now.floor_mod(sample_interval))
+    for edit station in @stations { station.server.run_for(step) }
+    @now += step
+    @do_what_is_due()
+  }
+}
+
+pub fn Night.apply(edit self, action: Action) {
+  match action {
+    :set_lie(source, lie) => @conditions[Int(source)].lie = lie
+    :set_lagging(source, is_on) => @conditions[Int(source)].is_lagging = is_on
+    :set_silent(source, is_on) => @conditions[Int(source)].is_silent = is_on
+    :set_removed(source, is_on) => @conditions[Int(source)].is_removed = is_on
+    :set_unplugged(office, is_on) => @stations[Int(office)].is_unplugged = is_on
+    :set_drift(office, drift) => @stations[Int(office)].server.drift = drift
+    :jump(office) => @stations[Int(office)].server.jump_ahead(jump_size)
+    :file(office, title) => {
+      @titles.push(title)
+      @stations[Int(office)].server.stamp_filing(@titles.size)
+    }
+  }
+
+  // Polling at once lets a fault show its effect even while the night is paused.
+  if action is not :file(_, _) { @poll() }
+}
+
+fn Night.do_what_is_due(edit self) {
+  if @now % poll_interval == 0 { @poll() }
+  if @now % sample_interval == 0 {
+    for edit station in @stations { station.history.push(station.sample()) }
+  }
+}
+
+fn Night.poll(edit self) {
+  for edit station in @stations { station.poll(@conditions) }
+}

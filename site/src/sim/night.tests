@@ -1,0 +1,64 @@
+fn night_after(actions: [Action]) -> Night {
+  var night = Night()
+  for action in actions { night.apply(action) }
+  night.run_to(night_start + 60_000)
+  night
+}
+
+fn standings(night: Night) -> List<Standing> {
+  Source.all.map(source => night.standing_of(source, :civil))
+}
+
+test "clocks that boot wrong settle within the best source's margin" {
+  night = night_after([])
+  expect night.stations.map(station => station.history[0].error) == [700, -800, 300]
+  expect night.stations.all(station => station.server.error().abs() <= Source.gps.margin)
+  expect night.stations[0].history.size == 61
+}
+
+test "two liars are rejected, and three are believed" {
+  var night = night_after([:set_lie(:gps, 1200), :set_lie(:lab, 1200)])
+  expect standings(night) == [:rejected, :rejected, :agrees, :agrees, :agrees]
+  expect not night.stations[0].server.was_misled
+  night.apply(:set_lie(:pool, 1200))
+  expect standings(night) == [:agrees, :agrees, :rejected, :rejected, :agrees]
+  expect night.stations[0].server.was_misled
+}
+
+test "vanished sources count against the majority until they're removed" {
+  var night =
+    night_after([:set_silent(:gps, true), :set_silent(:lab, true), :set_silent(:pool, true)])
+  night.apply(:set_removed(:gps, true))
+  expect standings(night) == [:removed, :silent, :unconfirmed, :unconfirmed, :silent]
+  night.apply(:set_removed(:lab, true))
+  expect standings(night) == [:removed, :removed, :agrees, :agrees, :silent]
+}
+
+test "a lagging source still agrees, with a range that's wider by the round trip" {
+  night = night_after([:set_lagging(:gps, true)])
+  expect night.stations[0].last_poll.replies[0]?.width() == 240 + 1200
+  expect night.standing_of(:gps, :civil) == :agrees
+}
+
+test "unplugging one server leaves the others synchronized" {
+  night = night_after([:set_unplugged(:criminal, true)])
+  expect night.stations.map(station => station.server.clock.is_synchronized())
+    == [true, false, true]
+}
+
+test "whatever is done, no clock goes back, and only a lie can mislead one" (
+  steps: List<(u16, Action)>,
+) {
+  var night = Night(), has_lied = false
+  for (pause, action) in steps {
+    before = night.stations.map(station => station.server.clock.stamp())
+    night.apply(action)
+    night.run_to(night.now + pause / 8)
+    if action is :set_lie(_, lie) and lie != 0 { has_lied = true }
+
+    for i, station in night.stations {
+      expect station.server.now == night.now and station.server.clock.stamp() >= before[i]
+      expect has_lied or station.server.clock.possible().has(night.now)
+    }
+  }
+}

@@ -1,0 +1,44 @@
+// The time sources, and what each one replies in the condition that it's in.
+import random
+import ../rules/span { Span }
+
+// `margin` is the error that a source admits to, in milliseconds either way.
+pub table Source | label: Str       | margin: Size {
+  gps            | "Roof GPS"       | 120
+  lab            | "National lab"   | 150
+  state          | "State network"  | 210
+  radio          | "Longwave radio" | 240
+  pool           | "Public pool"    | 300
+}
+
+// How far ahead of the true time a source claims it is, in milliseconds. Zero is honest.
+pub const max_lie = 1500
+pub type Lie = Int where -max_lie <= it <= max_lie
+
+// On a lagging link, the question and the answer each take this many milliseconds longer.
+const lag_out = 300
+const lag_back = 900
+
+pub data Condition {
+  lie: Lie = 0,
+  is_lagging: Bool = false,
+  is_silent: Bool = false,
+  is_removed: Bool = false,
+}
+
+// The range that a server works out from this source's answer. `seed` picks the answer's jitter.
+pub fn Source.reply(self, condition: Condition, now: Int, seed: Int) -> Span? {
+  claim (result is none) == (condition.is_silent or condition.is_removed)
+
+  // Lag makes an honest source vague, but never wrong.
+  claim if condition.lie == 0 and result is some(range) { range.has(now) }
+
+  if condition.is_silent or condition.is_removed { return none }
+  var rng = random.stream(seed, Int(self))
+  said = now + condition.lie + rng.between(-@margin / 3, @margin / 3)
+
+  // A server can time the round trip, but can't tell which half was slow, so it allows for all of
+  // it.
+  (out, back) = if condition.is_lagging { (lag_out, lag_back) } else { (0, 0) }
+  Span(said - @margin - back, said + @margin + out)
+}
