@@ -1,0 +1,43 @@
+// A night that can be wound back. Going back runs it again from its start, so no clock is ever
+// turned back.
+import ./drill { Cue, Drill }
+import ./night { Action, Night, night_end, night_start }
+
+pub type Replay {
+  pub readonly drill: Drill,
+  // What the technician did. After a rewind, some of these are still to come.
+  pub readonly moves: List<Cue> = [],
+  pub readonly night: Night,
+}
+
+pub fn Replay.new(drill: Drill, time: Int) -> Replay {
+  var replay = Replay { drill, night: Night() }
+  replay.seek(time)
+  replay
+}
+
+pub fn Replay.seek(edit self, time: Int) {
+  goal = time.clamp(night_start, night_end)
+  var first_due = @night.now + 1
+  if goal < @night.now {
+    @night = Night()
+    first_due = night_start
+  }
+
+  // The sort is stable, so cues at the same time keep the order in which they first happened.
+  due = (@drill.cues() + @moves).filter(cue => first_due <= cue.at <= goal)
+  for cue in due.sorted_by(it => it.at) {
+    @night.run_to(cue.at)
+    @night.apply(cue.action)
+  }
+
+  @night.run_to(goal)
+}
+
+// Acting after a rewind starts a new future, without the moves that had been made in the old one.
+pub fn Replay.act(edit self, action: Action) {
+  now = @night.now
+  @moves.retain(move => move.at <= now)
+  @moves.push(Cue { at: now, action })
+  @night.apply(action)
+}

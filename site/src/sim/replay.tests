@@ -1,0 +1,58 @@
+import ./receipt { Tally, receipts_of, tally_of }
+
+// Twelve filings come well before midnight, two within 70 ms of it, and five well after.
+const best_tally = Tally { on_time: 12, uncertain: 2, late: 5, wrong: 0 }
+const two_removals: List<Action> = [:set_removed(:pool, true), :set_removed(:state, true)]
+
+fn outcome(drill: Drill, moves: [Action]) -> Tally {
+  var replay = Replay(drill, -30_000)
+  for move in moves { replay.act(move) }
+  replay.seek(night_end)
+  tally_of(receipts_of(replay.night))
+}
+
+test "one liar or a runaway clock changes no verdict" {
+  expect outcome(each(Drill.calm, Drill.one_liar, Drill.runaway), []) == best_tally
+}
+
+test "lag leaves in doubt the filings from half a second before midnight to a second after" {
+  expect outcome(:slow_network, []) == Tally { on_time: 11, uncertain: 5, late: 3, wrong: 0 }
+}
+
+test "a blackout costs certainty, but wrongs nobody" {
+  // By midnight the ranges reach about 1.2 s either way from clocks that have drifted by +0.64,
+  // -0.85 and +0.21 s. That leaves three of Civil's filings in doubt, and two of each other's.
+  expect outcome(:blackout, []) == Tally { on_time: 9, uncertain: 7, late: 3, wrong: 0 }
+}
+
+test "a conspiracy has the last second's four timely filings called late" {
+  expect outcome(:conspiracy, []) == Tally { on_time: 8, uncertain: 1, late: 10, wrong: 4 }
+}
+
+test "removing two of the three bad sources mends each of those nights" {
+  expect outcome(each(Drill.slow_network, Drill.blackout, Drill.conspiracy), two_removals)
+    == best_tally
+}
+
+test "a move after a rewind drops the later ones" {
+  var replay = Replay(:calm, -100_000)
+  replay.act(:set_silent(:gps, true))
+  replay.seek(-110_000)
+  replay.act(:set_silent(:lab, true))
+  replay.seek(0)
+  expect replay.night.conditions.map(condition => condition.is_silent)
+    == [false, true, false, false, false]
+}
+
+test "a rewind runs the very same night again" (drill: Drill, steps: [(u16, Action); 6]) {
+  var replay = Replay(drill, night_start)
+  for (pause, action) in steps {
+    replay.act(action)
+    replay.seek(replay.night.now + pause / 2)
+  }
+
+  before = copy replay.night
+  replay.seek(before.now + 1)
+  replay.seek(before.now)
+  expect replay.night == before
+}
