@@ -1,0 +1,60 @@
+// The page's state: the night that's being played, and how fast.
+import ./sim/drill { Drill }
+import ./sim/night { night_end }
+import ./sim/replay { Replay }
+
+// A drill opens a minute into its night, so that there's already something to see.
+const opening_time = -180_000
+
+// A hidden tab gets no frames, and mustn't miss midnight when it comes back.
+const longest_frame = 250.0
+
+pub table Pace | label: Str {
+  auto         | "Auto"
+  slow         | "¼×"
+  real         | "1×"
+  fast         | "10×"
+}
+
+pub var replay = Replay(:one_liar, opening_time)
+pub var pace = Pace.auto
+var is_paused = false
+
+pub live now = @replay.night.now
+pub live is_over = @now >= night_end
+pub live is_playing = not @is_paused and not @is_over
+
+pub live speed = match @pace {
+  :auto => if @now.abs() > 10_000 { 3.0 } else if @now.abs() > 2000 { 1.0 } else { 0.5 }
+  :slow => 0.25
+  :real => 1.0
+  :fast => 10.0
+}
+
+pub fn start(drill: Drill) { @replay = Replay(drill, opening_time) }
+
+pub fn seek(time: Int) { @replay.seek(time) }
+
+pub fn set_pace(chosen: Pace) { @pace = chosen }
+
+pub fn pause() { @is_paused = true }
+
+pub fn play_or_pause() {
+  @is_paused = @is_playing
+  if @is_over { seek(opening_time) }
+}
+
+task play {
+  run while @is_playing
+
+  // The night moves by whole milliseconds, so what's left of one is carried to the next frame.
+  var last_frame = await Window.next_frame(), owed = 0.0
+  loop {
+    frame = await Window.next_frame()
+    owed += min(frame - last_frame, longest_frame) * @speed
+    last_frame = frame
+    millis = owed.floor().to_int() else panic("a frame's time isn't a number")
+    owed -= F64(millis)
+    seek(@now + millis)
+  }
+}
