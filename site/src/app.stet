@@ -2,6 +2,7 @@ import widgets/tooltips
 import ./console
 import ./views/drill_picker { DrillPicker }
 import ./views/server_card { ServerCard }
+import ./views/sources { Sources }
 import ./views/transport { Transport }
 
 view Page() {
@@ -19,6 +20,7 @@ view Page() {
     <div class="servers">
       for station in console.replay.night.stations { <ServerCard station={station}/> }
     </div>
+    <Sources/>
     <tooltips.Tooltips/>
   </main>
 }

@@ -1,6 +1,6 @@
 // The page's state: the night that's being played, and how fast.
 import ./sim/drill { Drill }
-import ./sim/night { night_end }
+import ./sim/night { Action, night_end }
 import ./sim/replay { Replay }
 
 // A drill opens a minute into its night, so that there's already something to see.
@@ -20,6 +20,9 @@ pub var replay = Replay(:one_liar, opening_time)
 pub var pace = Pace.auto
 var is_paused = false
 
+// The drills that were left for another, each as it stood.
+var set_aside = Map<Drill, Replay>()
+
 pub live now = @replay.night.now
 pub live is_over = @now >= night_end
 pub live is_playing = not @is_paused and not @is_over
@@ -31,7 +34,14 @@ pub live speed = match @pace {
   :fast => 10.0
 }
 
-pub fn start(drill: Drill) { @replay = Replay(drill, opening_time) }
+pub fn switch_to(drill: Drill) {
+  @set_aside[@replay.drill] = @replay
+  @replay = @set_aside.swap_remove(drill) else Replay(drill, opening_time)
+}
+
+pub fn start_over() { @replay = Replay(@replay.drill, opening_time) }
+
+pub fn act(action: Action) { @replay.act(action) }
 
 pub fn seek(time: Int) { @replay.seek(time) }
 

@@ -13,3 +13,10 @@ pub fn open_drill(name: Str) -> BrowserTab {
 pub fn go_to(tab: BrowserTab, time: Int) { tab.type("Time of night", "{time}") }
 
 pub fn true_time(tab: BrowserTab) -> Text { tab.texts(css("#true-time"))[0] }
+
+// A percentage from an element's style, such as its "left".
+pub fn percent_of(tab: BrowserTab, selector: Str, property: Str) -> F64 {
+  style = tab.attribute(css(selector), "style") else panic("it has no style")
+  (_, some(rest)) = style.cut_text("{property}:") else panic("it doesn't set that")
+  rest.cut('%').0.trim().to_float() else panic("that isn't a percentage")
+}

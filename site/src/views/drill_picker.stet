@@ -11,7 +11,7 @@ pub view DrillPicker() {
       aria-label="Drills"
       items={Drill.all}
       selected={@chosen}
-      on.select={if value != @chosen { console.start(value) }}
+      on.select={console.switch_to(value)}
     >
       view label(drill) { {drill.label} }
     </tabs.Tabs>

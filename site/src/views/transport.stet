@@ -42,7 +42,7 @@ view Buttons() {
     <IconButton label="Go to 23:59:50" on.click={console.seek(last_seconds)}>
       <Icon name={icons.skip_forward}/>
     </IconButton>
-    <IconButton label="Start this drill over" on.click={console.start(console.replay.drill)}>
+    <IconButton label="Start this drill over" on.click={console.start_over()}>
       <Icon name={icons.rotate_ccw}/>
     </IconButton>
   </div>

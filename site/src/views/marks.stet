@@ -1,0 +1,28 @@
+// The pieces that the diagrams of ranges are made of. Each is placed across its positioned parent.
+import ../format
+import ../rules/span { Span }
+import ./scale { Scale }
+
+pub view Bar(span: Span, scale: Scale, ...span) {
+  <span
+    class="bar"
+    style.left="{scale.percent(span.earliest)}%"
+    style.width="{(scale.percent(span.latest) - scale.percent(span.earliest)).round_to(3)}%"
+    ...
+  ></span>
+}
+
+pub view Mark(time: Int, scale: Scale, ...span) {
+  <span class="mark" style.left="{scale.percent(time)}%" ...></span>
+}
+
+// Labels the whole seconds, up to `reach` of them either side of zero.
+pub view Axis(scale: Scale, zero: Str, reach: Int) {
+  <div class="axis caption" aria-hidden="true">
+    for second in -reach..=reach {
+      <span class.zero={second == 0} style.left="{scale.percent(second * 1000)}%">
+        if second == 0 { {zero} } else { "{format.sign(second)}{second.abs()} s" }
+      </span>
+    }
+  </div>
+}
