@@ -1,11 +1,14 @@
 import widgets/tooltips
 import ./console
+import ./views/drift_chart { shared_reach }
 import ./views/drill_picker { DrillPicker }
 import ./views/server_card { ServerCard }
 import ./views/sources { Sources }
 import ./views/transport { Transport }
 
 view Page() {
+  live reach = shared_reach(console.replay.night.stations)
+
   <main class="dark">
     <header>
       <hgroup>
@@ -18,7 +21,9 @@ view Page() {
     <DrillPicker/>
     <Transport/>
     <div class="servers">
-      for station in console.replay.night.stations { <ServerCard station={station}/> }
+      for station in console.replay.night.stations {
+        <ServerCard station={station} reach={@reach}/>
+      }
     </div>
     <Sources/>
     <tooltips.Tooltips/>

@@ -1,4 +1,4 @@
-import test_tabs { css, open_tab, wait }
+import test_tabs { open_tab, wait }
 import ./helpers { go_to, open_drill, true_time }
 
 with test_tabs
@@ -48,25 +48,4 @@ test "the night ends by itself, and can be played again" {
   expect true_time(tab) == "00:00:20.000"
   tab.click("Replay")
   expect true_time(tab).starts_with("23:57:00") and tab.is_visible("Pause")
-}
-
-test "each card shows its own clock as it boots, and which way it's correcting" {
-  tab = open_drill("Calm night")
-  go_to(tab, -240_000)
-  expect tab.texts(css(".reading")) == ["23:56:00.700", "23:55:59.200", "23:56:00.300"]
-  expect tab.texts(css("#server-civil dd"))[1..] == ["+0.700 s", "5.0% slow"]
-  expect tab.texts(css("#server-criminal dd"))[1..] == ["−0.800 s", "5.0% fast"]
-}
-
-test "in a blackout the servers are marked unsynchronized, and their uncertainty grows" {
-  tab = open_drill("Blackout")
-  go_to(tab, -212_100)
-  expect tab.texts(css(".servers .status")) == List.filled(3, "Synchronized")
-  go_to(tab, -212_000)
-  expect tab.texts(css(".servers .status")) == List.filled(3, "Unsynchronized")
-  expect tab.texts(css("#server-criminal dd"))[0] == "±0.120 s"
-
-  // Criminal's crystal counts 99.6 of the next 100 seconds, and each adds 5 ms.
-  go_to(tab, -112_000)
-  expect tab.texts(css("#server-criminal dd"))[0] == "±0.618 s"
 }

@@ -1,9 +1,17 @@
-.panel { gap: 0.45rem }
+.panel { gap: 0.45rem; container-type: inline-size }
 .adrift { border-color: color-mix(in srgb, var(--doubt) 55%, var(--panel)) }
 
-.reading { color: var(--sky); font-size: 1.6rem; line-height: 1 }
+.reading { margin-right: auto; color: var(--sky); font-size: 1.25rem; line-height: 1 }
 .adrift .reading { color: var(--doubt) }
 
 dl { display: grid; grid-template-columns: repeat(3, 1fr); gap: 0.25rem; margin: 0 }
 dt { color: var(--muted-foreground); font-size: 0.75rem; font-weight: normal }
 dd { margin: 0; font-family: var(--font-digits); white-space: nowrap }
+
+.faults { display: flex; align-items: center; gap: 0.25rem }
+.faults input { flex: 1; width: 0; min-width: 0; margin-inline: 0.5rem 0 }
+.drift { min-width: 5rem; text-align: end; white-space: nowrap }
+
+@container (width < 23.5rem) {
+  .reading { order: 1; width: 100% }
+}

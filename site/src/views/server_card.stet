@@ -1,7 +1,11 @@
+import ../console
 import ../format
+import ../rules/server { max_drift }
 import ../sim/station { Station }
+import ./drift_chart { DriftChart }
+import ./toggle { Toggle }
 
-pub view ServerCard(station: Station) {
+pub view ServerCard(station: Station, reach: Int) {
   live clock = station.server.clock
 
   <section
@@ -11,19 +15,53 @@ pub view ServerCard(station: Station) {
   >
     <header>
       <h2>{station.office.label}</h2>
+      <div class="reading digits">{format.to_milli(@clock.stamp())}</div>
       if @clock.is_synchronized() {
         <span class="status success">"Synchronized"</span>
       } else {
         <span class="status warning">"Unsynchronized"</span>
       }
     </header>
-    <div class="reading digits">{format.to_milli(@clock.stamp())}</div>
     <dl>
       <div><dt>"Uncertainty"</dt><dd>"±{format.length(@clock.uncertainty())}"</dd></div>
       <div><dt>"Really off by"</dt><dd>{format.offset(station.server.error())}</dd></div>
       <div><dt>"Running"</dt><dd>{speed_text(@clock.speed_change())}</dd></div>
     </dl>
+    <DriftChart name={station.office.label} history={station.history} reach={reach}/>
+    <Faults station={station}/>
   </section>
+}
+
+view Faults(station: Station) {
+  live office = station.office
+  live drift = station.server.drift
+
+  <div class="faults">
+    <Toggle
+      label="Unplug"
+      subject={@office.label}
+      is_on={station.is_unplugged}
+      data-tip="Cut it off from every source"
+      on.toggle={console.act(:set_unplugged(@office, value))}
+    />
+    <button
+      class="small"
+      aria-label="Jump: {@office.label}"
+      data-tip="Throw its clock a second ahead"
+      on.click={console.act(:jump(@office))}
+    >
+      "Jump"
+    </button>
+    <input
+      type="range"
+      aria-label="Drift: {@office.label}"
+      min={-max_drift}
+      max={max_drift}
+      value={@drift}
+      on.input={console.act(:set_drift(@office, value))}
+    />
+    <span class="drift caption">"Drift {format.sign(@drift)}{@drift.abs()} ms/s"</span>
+  </div>
 }
 
 fn speed_text(per_thousand: Int) -> Text {

@@ -1,0 +1,72 @@
+import test_tabs { BrowserTab, css, role }
+import ./helpers { go_to, open_drill }
+
+with test_tabs
+
+// The number in one of a card's figures, in milliseconds.
+fn figure(tab: BrowserTab, office: Str, position: Int) -> Int {
+  text = tab.texts(css("#server-{office} dd"))[position]
+  text.replace("−", "-").replace(".", "").replace(" s", "").to_int() else panic("not a number")
+}
+
+test "each card shows its own clock as it boots, and which way it's correcting" {
+  tab = open_drill("Calm night")
+  go_to(tab, -240_000)
+  expect tab.texts(css(".reading")) == ["23:56:00.700", "23:55:59.200", "23:56:00.300"]
+  expect tab.texts(css("#server-civil dd"))[1..] == ["+0.700 s", "5.0% slow"]
+  expect tab.texts(css("#server-criminal dd"))[1..] == ["−0.800 s", "5.0% fast"]
+}
+
+test "in a blackout the servers are marked unsynchronized, and their uncertainty grows" {
+  tab = open_drill("Blackout")
+  go_to(tab, -212_100)
+  expect tab.texts(css(".servers .status")) == List.filled(3, "Synchronized")
+  go_to(tab, -212_000)
+  expect tab.texts(css(".servers .status")) == List.filled(3, "Unsynchronized")
+  expect tab.texts(css("#server-criminal dd"))[0] == "±0.120 s"
+
+  // Criminal's crystal counts 99.6 of the next 100 seconds, and each adds 5 ms.
+  go_to(tab, -112_000)
+  expect tab.texts(css("#server-criminal dd"))[0] == "±0.618 s"
+}
+
+test "a chart starts at its clock's error, and turns amber where the majority was lost" {
+  tab = open_drill("Blackout")
+  line = tab.attribute(css("#server-civil polyline"), "points") else ""
+  expect line.starts_with("0.0,15.0 ") and line.words().list().size == 61
+  expect (tab.count(css("#server-civil polygon")), tab.count(css("#server-civil polygon.adrift")))
+    == (2, 1)
+
+  // Criminal's range falls behind by 9 ms a second, which passes two seconds before the end.
+  go_to(tab, 20_000)
+  expect tab.texts(css("#server-civil .ticks span")) == ["+3 s", "true", "−3 s"]
+}
+
+test "a clock that jumps twice runs slow until it's right again" {
+  tab = open_drill("Calm night")
+  before = figure(tab, "appeals", 1)
+  tab.click("Jump: Appeals")
+  tab.click("Jump: Appeals")
+  expect figure(tab, "appeals", 1) == before + 2000
+  expect tab.texts(css("#server-appeals dd"))[2] == "5.0% slow"
+  go_to(tab, -120_000)
+  expect figure(tab, "appeals", 1).abs() < 120
+}
+
+test "an unplugged server hears nothing, and drifts at the rate that's set" {
+  tab = open_drill("Calm night")
+  tab.click("Unplug: Criminal")
+  tab.type("Drift: Criminal", "2")
+  expect tab.texts(css(".drift")) == ["Drift +3 ms/s", "Drift +2 ms/s", "Drift +1 ms/s"]
+  expect tab.texts(css(".servers .status")) == ["Synchronized", "Unsynchronized", "Synchronized"]
+  expect tab.texts(css(".standing")) == List.filled(5, "Agrees")
+  tab.click(role(:button, "Criminal"))
+  expect tab.texts(css(".standing")) == List.filled(5, "No reply")
+
+  go_to(tab, -170_000)
+  before = figure(tab, "criminal", 1)
+  go_to(tab, -70_000)
+  expect figure(tab, "criminal", 1) == before + 200
+  tab.click("Unplug: Criminal")
+  expect tab.texts(css(".servers .status")) == List.filled(3, "Synchronized")
+}
