@@ -16,6 +16,7 @@
   --good: #5fd3a0;
   --doubt: #f2c14e;
   --bad: #ff8a7a;
+  --wrong: #e9a0ff;
   --background: #0b101a;
   --card: #131b29;
   --popover: #182233;
@@ -60,3 +61,7 @@
   color: var(--ivory);
   font-size: 1.1rem;
 }
+
+.called-on_time { --tone: var(--good) }
+.called-uncertain { --tone: var(--doubt) }
+.called-late { --tone: var(--bad) }

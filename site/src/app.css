@@ -20,11 +20,15 @@ h1 {
   font-size: 1.7rem;
 }
 
-.servers {
+.servers, .pair {
   display: grid;
   gap: 0.75rem;
 }
 
 @media (width >= 56rem) {
   .servers { grid-template-columns: repeat(3, 1fr) }
+}
+
+@media (width >= 78rem) {
+  .pair { grid-template-columns: minmax(0, 1fr) calc((100% - 1.5rem) / 3) }
 }

@@ -1,10 +1,13 @@
+import widgets/toasts
 import widgets/tooltips
 import ./console
 import ./views/drift_chart { shared_reach }
 import ./views/drill_picker { DrillPicker }
+import ./views/receipt_dialog { ReceiptDialog }
 import ./views/server_card { ServerCard }
 import ./views/sources { Sources }
 import ./views/transport { Transport }
+import ./views/verdicts { Verdicts }
 
 view Page() {
   live reach = shared_reach(console.replay.night.stations)
@@ -25,7 +28,14 @@ view Page() {
         <ServerCard station={station} reach={@reach}/>
       }
     </div>
-    <Sources/>
+    <div class="pair">
+      <Sources/>
+      <Verdicts/>
+    </div>
+    if console.overlay is some(:receipt(receipt)) {
+      <ReceiptDialog receipt={receipt} on.close={console.show(none)}/>
+    }
+    <toasts.ToastList/>
     <tooltips.Tooltips/>
   </main>
 }

@@ -1,6 +1,7 @@
 // The page's state: the night that's being played, and how fast.
 import ./sim/drill { Drill }
 import ./sim/night { Action, night_end }
+import ./sim/receipt { Receipt, receipts_of }
 import ./sim/replay { Replay }
 
 // A drill opens a minute into its night, so that there's already something to see.
@@ -16,6 +17,10 @@ pub table Pace | label: Str {
   fast         | "10×"
 }
 
+// The night waits while one of these is open.
+pub type Overlay = receipt(Receipt)
+
+pub var overlay: Overlay? = none
 pub var replay = Replay(:one_liar, opening_time)
 pub var pace = Pace.auto
 var is_paused = false
@@ -24,6 +29,7 @@ var is_paused = false
 var set_aside = Map<Drill, Replay>()
 
 pub live now = @replay.night.now
+pub live receipts = receipts_of(@replay.night)
 pub live is_over = @now >= night_end
 pub live is_playing = not @is_paused and not @is_over
 
@@ -47,6 +53,8 @@ pub fn seek(time: Int) { @replay.seek(time) }
 
 pub fn set_pace(chosen: Pace) { @pace = chosen }
 
+pub fn show(shown: Overlay?) { @overlay = shown }
+
 pub fn pause() { @is_paused = true }
 
 pub fn play_or_pause() {
@@ -55,7 +63,7 @@ pub fn play_or_pause() {
 }
 
 task play {
-  run while @is_playing
+  run while @is_playing and @overlay is none
 
   // The night moves by whole milliseconds, so what's left of one is carried to the next frame.
   var last_frame = await Window.next_frame(), owed = 0.0

@@ -8,8 +8,9 @@ dl { display: grid; grid-template-columns: repeat(3, 1fr); gap: 0.25rem; margin:
 dt { color: var(--muted-foreground); font-size: 0.75rem; font-weight: normal }
 dd { margin: 0; font-family: var(--font-digits); white-space: nowrap }
 
-.faults { display: flex; align-items: center; gap: 0.25rem }
-.faults input { flex: 1; width: 0; min-width: 0; margin-inline: 0.5rem 0 }
+.controls { display: flex; align-items: center; gap: 0.25rem }
+.controls input { flex: 1; width: 0; min-width: 0; margin-inline: 0.5rem 0 }
+.file { color: var(--brass) }
 .drift { min-width: 5rem; text-align: end; white-space: nowrap }
 
 @container (width < 23.5rem) {

@@ -1,7 +1,8 @@
+import widgets/toasts
 import ../console
 import ../format
 import ../rules/server { max_drift }
-import ../sim/station { Station }
+import ../sim/station { Office, Station }
 import ./drift_chart { DriftChart }
 import ./toggle { Toggle }
 
@@ -28,15 +29,18 @@ pub view ServerCard(station: Station, reach: Int) {
       <div><dt>"Running"</dt><dd>{speed_text(@clock.speed_change())}</dd></div>
     </dl>
     <DriftChart name={station.office.label} history={station.history} reach={reach}/>
-    <Faults station={station}/>
+    <Controls station={station}/>
   </section>
 }
 
-view Faults(station: Station) {
+view Controls(station: Station) {
   live office = station.office
   live drift = station.server.drift
 
-  <div class="faults">
+  <div class="controls">
+    <button class="small file" aria-label="File now: {@office.label}" on.click={file_now(@office)}>
+      "File now"
+    </button>
     <Toggle
       label="Unplug"
       subject={@office.label}
@@ -62,6 +66,14 @@ view Faults(station: Station) {
     />
     <span class="drift caption">"Drift {format.sign(@drift)}{@drift.abs()} ms/s"</span>
   </div>
+}
+
+fn file_now(office: Office) {
+  console.act(:file(office, "Your filing"))
+  filing = console.receipts.last()?.filing else panic("the filing wasn't stamped")
+  toasts.show(
+    "{office.label} stamped it {format.to_milli(filing.stamp)}. {filing.verdict().label}."
+  )
 }
 
 fn speed_text(per_thousand: Int) -> Text {

@@ -1,0 +1,86 @@
+import test_tabs { BrowserTab, css, wait }
+import ./helpers { go_to, open_drill, percent_of, true_time }
+
+with test_tabs
+
+// On time, uncertain, late and miscalled.
+fn tally(tab: BrowserTab) -> Text { tab.texts(css("#verdicts dd")).join(" ") }
+
+test "filings are counted as they arrive" {
+  tab = open_drill("Calm night")
+  go_to(tab, -240_000)
+  expect tally(tab) == "0 0 0 0"
+  tab.click("Skip to the rush")
+  expect tally(tab) == "6 0 0 0" and tab.count(css("#outcome")) == 0
+  go_to(tab, 20_000)
+  expect tally(tab) == "12 2 5 0"
+  expect tab.texts(css("#verdicts .far"))[0] == "← 228 s to spare"
+  expect tab.texts(css("#outcome"))
+    == ["The night is over, with 2 too close to call and 0 miscalled."]
+}
+
+test "a conspiracy miscalls four filings, until it's wound back and broken up" {
+  tab = open_drill("Conspiracy")
+  go_to(tab, 20_000)
+  expect tally(tab) == "8 1 10 4"
+  tab.click("State v. Okafor: Late, miscalled")
+  expect tab.has_text(css("dialog"), "That verdict is wrong.")
+  tab.click("Close")
+
+  // Removing the liars afterward changes no verdict.
+  for time in [20_000, -5000] {
+    expect tally(tab) == "8 1 10 4"
+    go_to(tab, time)
+    tab.click("Remove: Public pool")
+    tab.click("Remove: National lab")
+  }
+
+  go_to(tab, 20_000)
+  expect tally(tab) == "12 2 5 0"
+  expect tab.has_text(css("#outcome"), "Had you done nothing: 1 too close to call and 4 miscalled.")
+}
+
+test "a receipt gives a filing's times, and draws them" {
+  tab = open_drill("Blackout")
+  go_to(tab, 0)
+  tab.click("State v. Okafor: On time")
+
+  // Criminal's range was -108 to +132 ms when it lost its majority, 211.62 s earlier. Since then
+  // the two ends have moved by -8.98 and +0.98 ms a second.
+  expect tab.texts(css("dialog dd"))
+    == ["23:59:58.785", "23:59:59.620", "23:59:57.611", "23:59:59.960"]
+  expect tab.is_visible("Filing 12, taken by Criminal while unsynchronized")
+  expect tab.is_visible("Surely on time: even at its latest, it had 0.040 s to spare.")
+  expect percent_of(tab, "dialog .range", "left") == 4.058
+  expect percent_of(tab, "dialog .range", "width") == 45.173
+  expect percent_of(tab, "dialog .arrival", "left") == 42.692
+}
+
+test "a stamp after midnight doesn't make a filing late" {
+  tab = open_drill("Runaway clock")
+  go_to(tab, 0)
+  tab.click("State v. Okafor: On time")
+  expect tab.texts(css("dialog dd"))[0].starts_with("00:00:00.")
+}
+
+test "your own filing gets the stamp that its server shows" {
+  (time, verdict) = each((-1000, "On time"), (0, "Uncertain"), (1000, "Late"))
+  tab = open_drill("Calm night")
+  go_to(tab, time)
+  tab.click("File now: Appeals")
+  expect tab.is_visible("Appeals stamped it {tab.texts(css(".reading"))[2]}. {verdict}.")
+  tab.click("File now: Appeals")
+  expect tab.count("Your filing: {verdict}") == 2
+}
+
+test "the night waits while a receipt is open" {
+  tab = open_drill("Calm night")
+  tab.click("Play")
+  tab.click("State v. Dunmore: On time")
+  opened_at = true_time(tab)
+  wait(2s)
+  expect true_time(tab) == opened_at
+  tab.press("escape")
+  wait(1s)
+  expect true_time(tab) > opened_at
+}

@@ -1,0 +1,59 @@
+// Why one filing was called as it was.
+import widgets/dialog
+import ../format
+import ../rules/server { Filing }
+import ../rules/verdict { deadline }
+import ../sim/receipt { Receipt }
+import ./filing_track { FilingTrack, around_midnight }
+import ./marks { Axis }
+
+pub view ReceiptDialog(receipt: Receipt, on.close) {
+  live filing = receipt.filing
+
+  <dialog.Dialog aria-label="Receipt" on.close={on.close()}>
+    <div class="stack called-{@filing.verdict().name}">
+      <header>
+        <hgroup>
+          <h2>{receipt.title}</h2>
+          <p>
+            "Filing {@filing.number}, taken by {receipt.office.label}"
+            if not @filing.was_synchronized { " while unsynchronized" }
+          </p>
+        </hgroup>
+        <strong class="rubber-stamp">{@filing.verdict().label}</strong>
+      </header>
+      <div>
+        <div class="picture"><FilingTrack filing={@filing}/></div>
+        <Axis scale={around_midnight} zero="00:00" reach={2}/>
+      </div>
+      <dl>
+        <Time label="Stamped" time={@filing.stamp}/>
+        <Time label="Truly arrived" time={@filing.arrived}/>
+        <Time label="Earliest possible" time={@filing.possible.earliest}/>
+        <Time label="Latest possible" time={@filing.possible.latest}/>
+      </dl>
+      <p class="reason">{reason(@filing)}</p>
+      if receipt.is_wrong() {
+        <p class="miscalled">
+          "That verdict is wrong. A false majority of sources had misled the server."
+        </p>
+      }
+      <button on.click={on.close()}>"Close"</button>
+    </div>
+  </dialog.Dialog>
+}
+
+view Time(label: Str, time: Int) {
+  <div><dt class="caption">{label}</dt><dd class="digits">{format.to_milli(time)}</dd></div>
+}
+
+fn reason(filing: Filing) -> Text {
+  from_earliest = format.length(filing.possible.earliest - deadline)
+  from_latest = format.length(filing.possible.latest - deadline)
+  match filing.verdict() {
+    :on_time => "Surely on time: even at its latest, it had {from_latest} to spare."
+    :uncertain =>
+      "Too close to call: it was anywhere from {from_earliest} early to {from_latest} late."
+    :late => "Surely late: even at its earliest, it missed midnight by {from_earliest}."
+  }
+}

@@ -1,0 +1,70 @@
+// Every filing so far against the deadline, and how the night came out.
+import ../console
+import ../sim/night { night_end }
+import ../sim/receipt { Receipt, Tally, receipts_of, tally_of }
+import ../sim/replay { Replay }
+import ./filing_track { FilingTrack, around_midnight }
+import ./marks { Axis }
+import ./transport { last_seconds }
+
+pub view Verdicts() {
+  live tally = tally_of(console.receipts)
+
+  <section id="verdicts" class="panel">
+    <header>
+      <h2>"Verdicts"</h2>
+      <span class="caption">"Bar: possible times. Dot: true time."</span>
+    </header>
+    <dl>
+      <div class="called-on_time"><dt>"On time"</dt><dd>"{@tally.on_time}"</dd></div>
+      <div class="called-uncertain"><dt>"Uncertain"</dt><dd>"{@tally.uncertain}"</dd></div>
+      <div class="called-late"><dt>"Late"</dt><dd>"{@tally.late}"</dd></div>
+      <div class.wrong={@tally.wrong > 0}><dt>"Miscalled"</dt><dd>"{@tally.wrong}"</dd></div>
+    </dl>
+    <div class="scroller"><Filings/></div>
+    <div class="axis-row"><span></span><Axis scale={around_midnight} zero="00:00" reach={2}/></div>
+    if console.is_over { <Outcome tally={@tally}/> }
+  </section>
+}
+
+view Filings() {
+  <div class="filings">
+    for receipt in console.receipts key receipt.filing.number { <FilingRow receipt={receipt}/> }
+    if console.now < last_seconds {
+      <div class="waiting">
+        <p class="muted">"The rush comes in the last ten seconds."</p>
+        <button on.click={console.seek(last_seconds)}>"Skip to the rush"</button>
+      </div>
+    }
+  </div>
+}
+
+view FilingRow(receipt: Receipt) {
+  live remark = if receipt.is_wrong() { ", miscalled" } else { "" }
+
+  <button
+    class="plain filing"
+    class.wrong={receipt.is_wrong()}
+    aria-label="{receipt.title}: {receipt.filing.verdict().label}{@remark}"
+    on.click={console.show(:receipt(receipt))}
+  >
+    <span class="title">
+      if receipt.is_wrong() { "✕ {receipt.title}" } else { {receipt.title} }
+    </span>
+    <FilingTrack filing={receipt.filing}/>
+  </button>
+}
+
+view Outcome(tally: Tally) {
+  live drill = console.replay.drill
+  live untouched = tally_of(receipts_of(Replay(@drill, night_end).night))
+
+  <p id="outcome" role="status">
+    "The night is over, with {summary(tally)}."
+    if not console.replay.moves.is_empty() { " Had you done nothing: {summary(@untouched)}." }
+  </p>
+}
+
+fn summary(tally: Tally) -> Text {
+  "{tally.uncertain} too close to call and {tally.wrong} miscalled"
+}
