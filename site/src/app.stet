@@ -1,6 +1,7 @@
 import widgets/toasts
 import widgets/tooltips
 import ./console
+import ./views/docket { Docket }
 import ./views/drift_chart { shared_reach }
 import ./views/drill_picker { DrillPicker }
 import ./views/receipt_dialog { ReceiptDialog }
@@ -32,6 +33,7 @@ view Page() {
       <Sources/>
       <Verdicts/>
     </div>
+    <Docket/>
     if console.overlay is some(:receipt(receipt)) {
       <ReceiptDialog receipt={receipt} on.close={console.show(none)}/>
     }

@@ -1,0 +1,34 @@
+import test_tabs { css, role, wait }
+import ./helpers { go_to, open_drill }
+
+with test_tabs
+
+test "the docket lists the newest filing first, and empties on a rewind" {
+  tab = open_drill("Blackout")
+  go_to(tab, -300)
+  expect tab.count(css("#docket .stamp")) == 12
+  expect tab.texts(css("#docket .stamp"))[0] == "23:59:58.785"
+  expect tab.texts(css("#docket .times"))[0] == "23:59:57.611 – 23:59:59.960"
+  expect tab.texts(css("#docket .verdict"))[..2] == ["On time", "Uncertain"]
+  go_to(tab, -240_000)
+  expect tab.is_visible("Nothing has been filed yet.")
+}
+
+test "a search finds the filings that were too close to call" {
+  tab = open_drill("Calm night")
+  go_to(tab, 20_000)
+  tab.type(css("#docket input[type=search]"), "uncertain")
+  wait(1s)
+  expect tab.texts(css("#docket td .link")) == ["Voss v. City of Alder", "Hale v. Meridian Bank"]
+  tab.click(role(:button, "Voss v. City of Alder"))
+  expect tab.is_visible("Filing 14, taken by Appeals")
+}
+
+test "a server's stamps rise even while it works off a jump" {
+  tab = open_drill("Runaway clock")
+  go_to(tab, 20_000)
+  tab.type(css("#docket input[type=search]"), "criminal")
+  wait(1s)
+  stamps = tab.texts(css("#docket .stamp"))
+  expect stamps.size == 5 and stamps[0] > stamps[1] > stamps[2]
+}

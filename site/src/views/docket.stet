@@ -1,0 +1,62 @@
+// The filings as a clerk would want them: in a table to search, sort and filter.
+import fields
+import extra/data_table { DataTable, column }
+import ../console
+import ../format
+import ../sim/receipt { Receipt }
+
+data Entry { number: Int, title: Text, server: Text, stamp: Int, earliest: Int, verdict: Text }
+Entry is fields.Fields
+
+fn entry_for(receipt: Receipt) -> Entry {
+  Entry {
+    number: receipt.filing.number,
+    title: receipt.title,
+    server: receipt.office.label,
+    stamp: receipt.filing.stamp,
+    earliest: receipt.filing.possible.earliest,
+    verdict: receipt.filing.verdict().label,
+  }
+}
+
+pub view Docket() {
+  live columns = [
+    column("number", "No.", cell_class: "wide-only", searchable: false),
+    column("title", "Filing", cell_class: "card-top"),
+    column("server", "Server", filter: true),
+    column("stamp", "Stamped", searchable: false),
+    column("earliest", "Possible times", searchable: false),
+    column("verdict", "Verdict", filter: true, cell_class: "card-top"),
+  ]
+  live entries = console.receipts.map(entry_for)
+  live table =
+    data_table.table(@entries, entry => "{entry.number}", @columns, default_sort: "-number")
+
+  <section id="docket" class="panel">
+    <header><h2>"Docket"</h2></header>
+    <DataTable table={@table} label="Docket" empty="Nothing has been filed yet.">
+      view cell(entry, field) {
+        if console.receipts.get(entry.number - 1) is some(receipt) {
+          <Cell receipt={receipt} field={field} text={@table.cell_text(entry, field)}/>
+        }
+      }
+    </DataTable>
+  </section>
+}
+
+view Cell(receipt: Receipt, field: Str, text: Str) {
+  live possible = receipt.filing.possible
+
+  match field {
+    "title" => <button class="link" on.click={console.show(:receipt(receipt))}>{text}</button>
+    "stamp" => <span class="stamp digits">{format.to_milli(receipt.filing.stamp)}</span>
+    "earliest" => <span class="times digits">
+      "{format.to_milli(@possible.earliest)} – {format.to_milli(@possible.latest)}"
+    </span>
+    "verdict" => <span class="verdict called-{receipt.filing.verdict().name}">
+      {text}
+      if receipt.is_wrong() { <span class="miscalled">", miscalled"</span> }
+    </span>
+    else => "{text}"
+  }
+}
