@@ -4,6 +4,7 @@ import ./console
 import ./views/docket { Docket }
 import ./views/drift_chart { shared_reach }
 import ./views/drill_picker { DrillPicker }
+import ./views/logbook { Logbook }
 import ./views/receipt_dialog { ReceiptDialog }
 import ./views/server_card { ServerCard }
 import ./views/sources { Sources }
@@ -33,7 +34,10 @@ view Page() {
       <Sources/>
       <Verdicts/>
     </div>
-    <Docket/>
+    <div class="pair">
+      <Docket/>
+      <Logbook/>
+    </div>
     if console.overlay is some(:receipt(receipt)) {
       <ReceiptDialog receipt={receipt} on.close={console.show(none)}/>
     }

@@ -55,7 +55,10 @@ pub fn set_pace(chosen: Pace) { @pace = chosen }
 
 pub fn show(shown: Overlay?) { @overlay = shown }
 
-pub fn pause() { @is_paused = true }
+pub fn pause_at(time: Int) {
+  @is_paused = true
+  seek(time)
+}
 
 pub fn play_or_pause() {
   @is_paused = @is_playing

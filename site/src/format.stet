@@ -18,7 +18,9 @@ pub fn length(millis: Int) -> Text { "{millis.abs() / 1000}{fraction(millis.abs(
 
 pub fn offset(millis: Int) -> Text { sign(millis) + length(millis) }
 
-pub fn sign(number: Int) -> Text {
+pub fn signed(number: Int) -> Text { "{sign(number)}{number.abs()}" }
+
+fn sign(number: Int) -> Text {
   if number < 0 { "−" } else if number > 0 { "+" } else { "" }
 }
 

@@ -19,12 +19,16 @@ pub type Action =
   | jump(Office)
   | file(Office, title: Text)
 
+pub type Event = did(Action) | lost_majority(List<Office>) | found_majority(List<Office>)
+pub data LogEntry { at: Int, event: Event }
+
 pub type Night {
   pub readonly now: Int = night_start,
   pub readonly conditions: List<Condition>,
   pub readonly stations: List<Station>,
   // The title of each filing so far. Filings are numbered from 1, in this order.
   pub readonly titles: List<Text> = [],
+  pub readonly log: List<LogEntry> = [],
 }
 
 pub fn Night.new() -> Night {
@@ -65,8 +69,11 @@ pub fn Night.apply(edit self, action: Action) {
     }
   }
 
+  if action is :file(_, _) { return }
+  @record(:did(action))
+
   // Polling at once lets a fault show its effect even while the night is paused.
-  if action is not :file(_, _) { @poll() }
+  @poll()
 }
 
 fn Night.do_what_is_due(edit self) {
@@ -77,5 +84,16 @@ fn Night.do_what_is_due(edit self) {
 }
 
 fn Night.poll(edit self) {
-  for edit station in @stations { station.poll(@conditions) }
+  var lost = List<Office>(), found = List<Office>()
+  for edit station in @stations {
+    was_synchronized = station.server.clock.is_synchronized()
+    station.poll(@conditions)
+    if station.server.clock.is_synchronized() == was_synchronized { continue }
+    if was_synchronized { lost.push(station.office) } else { found.push(station.office) }
+  }
+
+  if not lost.is_empty() { @record(:lost_majority(lost)) }
+  if not found.is_empty() { @record(:found_majority(found)) }
 }
+
+fn Night.record(edit self, event: Event) { @log.push(LogEntry { at: @now, event }) }

@@ -21,7 +21,7 @@ pub view Axis(scale: Scale, zero: Str, reach: Int) {
   <div class="axis caption" aria-hidden="true">
     for second in -reach..=reach {
       <span class.zero={second == 0} style.left="{scale.percent(second * 1000)}%">
-        if second == 0 { {zero} } else { "{format.sign(second)}{second.abs()} s" }
+        if second == 0 { {zero} } else { "{format.signed(second)} s" }
       </span>
     }
   </div>

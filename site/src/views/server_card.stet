@@ -64,7 +64,7 @@ view Controls(station: Station) {
       value={@drift}
       on.input={console.act(:set_drift(@office, value))}
     />
-    <span class="drift caption">"Drift {format.sign(@drift)}{@drift.abs()} ms/s"</span>
+    <span class="drift caption">"Drift {format.signed(@drift)} ms/s"</span>
   </div>
 }
 

@@ -62,10 +62,7 @@ view Timeline() {
       max={night_end}
       step="100"
       value={console.now}
-      on.input={
-        console.pause()
-        console.seek(value)
-      }
+      on.input={console.pause_at(value)}
     />
     <div class="marks caption" aria-hidden="true">
       for time in night_start..=0 by 60_000 {

@@ -1,0 +1,39 @@
+import test_tabs { css }
+import ./helpers { open_drill, true_time }
+
+with test_tabs
+
+test "the logbook tells a blackout's story, and goes back to any line of it" {
+  tab = open_drill("Blackout")
+  tab.click("Unplug: Civil")
+  tab.click("Vanish: National lab")
+  expect tab.texts(css("#log span")) == [
+    "Synchronized: Criminal, Appeals.",
+    "National lab answers again.",
+    "Civil is unplugged.",
+    "Unsynchronized: Civil, Criminal, Appeals.",
+    "National lab vanishes.",
+    "State network vanishes.",
+    "Public pool vanishes.",
+    "Synchronized: Civil, Criminal, Appeals.",
+  ]
+  tab.click("23:56:23")
+  expect true_time(tab) == "23:56:23.000" and tab.count(css("#log li")) == 3
+}
+
+test "a drag is logged once, where it ended" {
+  tab = open_drill("Calm night")
+  tab.click("Lie: Public pool")
+  for size in ["-50", "-100", "-150"] { tab.type("Size of lie: Roof GPS", size) }
+  expect tab.texts(css("#log span"))[..2]
+    == ["Roof GPS lies by −0.150 s.", "Public pool lies by +1.200 s."]
+}
+
+test "moves that were wound back are listed until a new one replaces them" {
+  tab = open_drill("Calm night")
+  tab.click("Jump: Civil")
+  tab.click("Back 10 seconds")
+  expect tab.texts(css("#ahead span")) == ["Civil jumps 1.000 s ahead."]
+  tab.click("Lag: Roof GPS")
+  expect tab.count(css("#ahead")) == 0
+}

@@ -1,0 +1,96 @@
+// What has gone wrong so far, and what the servers made of it.
+import ../console
+import ../format
+import ../sim/night { Action, Event, LogEntry, jump_size }
+import ../sim/station { Office }
+
+// Moves of one slider that are this close together count as one drag.
+const drag_pause = 3000
+
+pub view Logbook() {
+  live ahead = console.replay.moves
+    .filter(move => move.at > console.now)
+    .map(move => LogEntry { at: move.at, event: :did(move.action) })
+  live past = console.replay.night.log
+
+  <section class="panel">
+    <header>
+      <h2>"Logbook"</h2><span class="caption">"Choose a time to go back to it."</span>
+    </header>
+    <div class="scroller">
+      if not @ahead.is_empty() {
+        <div id="ahead">
+          <p class="caption">
+            "These moves of yours will play again, unless you make a new one first."
+          </p>
+          <Entries entries={@ahead}/>
+        </div>
+      }
+      <div id="log"><Entries entries={@past}/></div>
+    </div>
+  </section>
+}
+
+view Entries(entries: List<LogEntry>) {
+  <ol>
+    for i, entry in without_drags(entries).reversed() key i {
+      <li
+        class.lost={entry.event is :lost_majority(_)}
+        class.found={entry.event is :found_majority(_)}
+      >
+        <button class="link digits" on.click={console.pause_at(entry.at)}>
+          {format.to_second(entry.at)}
+        </button>
+        <span>{event_text(entry.event)}</span>
+      </li>
+    }
+  </ol>
+}
+
+// Keeps only where each drag of a slider ended.
+fn without_drags(entries: [LogEntry]) -> List<LogEntry> {
+  var kept = List<LogEntry>()
+  for i, entry in entries {
+    if entries.get(i + 1) is some(next) and is_one_drag(entry, next) { continue }
+    kept.push(entry)
+  }
+
+  kept
+}
+
+fn is_one_drag(first: LogEntry, next: LogEntry) -> Bool {
+  if next.at - first.at > drag_pause { return false }
+  match (first.event, next.event) {
+    (:did(:set_lie(a, _)), :did(:set_lie(b, _))) => a == b
+    (:did(:set_drift(a, _)), :did(:set_drift(b, _))) => a == b
+    else => false
+  }
+}
+
+fn event_text(event: Event) -> Text {
+  match event {
+    :did(action) => action_text(action)
+    :lost_majority(offices) => "Unsynchronized: {names(offices)}."
+    :found_majority(offices) => "Synchronized: {names(offices)}."
+  }
+}
+
+fn names(offices: [Office]) -> Text { offices.map(office => office.label).join(", ") }
+
+fn action_text(action: Action) -> Text {
+  match action {
+    :set_lie(source, 0) => "{source.label} tells the truth again."
+    :set_lie(source, lie) => "{source.label} lies by {format.offset(lie)}."
+    :set_lagging(source, true) => "{source.label} starts to lag."
+    :set_lagging(source, false) => "{source.label} stops lagging."
+    :set_silent(source, true) => "{source.label} vanishes."
+    :set_silent(source, false) => "{source.label} answers again."
+    :set_removed(source, true) => "{source.label} is removed."
+    :set_removed(source, false) => "{source.label} is restored."
+    :set_unplugged(office, true) => "{office.label} is unplugged."
+    :set_unplugged(office, false) => "{office.label} is plugged back in."
+    :set_drift(office, drift) => "{office.label} now drifts by {format.signed(drift)} ms/s."
+    :jump(office) => "{office.label} jumps {format.length(jump_size)} ahead."
+    :file(office, title) => "{title} reaches {office.label}."
+  }
+}
