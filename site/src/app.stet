@@ -1,9 +1,13 @@
+import icons { Icon }
+import widgets/shortcuts
 import widgets/toasts
 import widgets/tooltips
 import ./console
+import ./keys
 import ./views/docket { Docket }
 import ./views/drift_chart { shared_reach }
 import ./views/drill_picker { DrillPicker }
+import ./views/help { Help }
 import ./views/logbook { Logbook }
 import ./views/receipt_dialog { ReceiptDialog }
 import ./views/server_card { ServerCard }
@@ -12,9 +16,13 @@ import ./views/transport { Transport }
 import ./views/verdicts { Verdicts }
 
 view Page() {
+  var listener = shortcuts.Listener()
   live reach = shared_reach(console.replay.night.stations)
 
-  <main class="dark">
+  <main
+    class="dark"
+    on.keydown={if @listener.press(event, keys.commands) is some(id) { keys.run(id) }}
+  >
     <header>
       <hgroup>
         <h1>"Which Clock Is Right"</h1>
@@ -22,6 +30,9 @@ view Page() {
           "Three court servers stamp filings that are due at midnight. Only you can see the true time."
         </p>
       </hgroup>
+      <button class="ghost" on.click={console.show(:help)}>
+        <Icon name={icons.book_open}/>"How it works"
+      </button>
     </header>
     <DrillPicker/>
     <Transport/>
@@ -38,10 +49,17 @@ view Page() {
       <Docket/>
       <Logbook/>
     </div>
-    if console.overlay is some(:receipt(receipt)) {
-      <ReceiptDialog receipt={receipt} on.close={console.show(none)}/>
-    }
+    <Overlay/>
     <toasts.ToastList/>
     <tooltips.Tooltips/>
   </main>
+}
+
+view Overlay() {
+  shown = console.overlay else return
+
+  match shown {
+    :help => <Help on.close={console.show(none)}/>
+    :receipt(receipt) => <ReceiptDialog receipt={receipt} on.close={console.show(none)}/>
+  }
 }

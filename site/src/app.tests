@@ -1,4 +1,4 @@
-import test_tabs { open_tab, wait }
+import test_tabs { css, open_tab, wait }
 import ./helpers { go_to, open_drill, true_time }
 
 with test_tabs
@@ -48,4 +48,24 @@ test "the night ends by itself, and can be played again" {
   expect true_time(tab) == "00:00:20.000"
   tab.click("Replay")
   expect true_time(tab).starts_with("23:57:00") and tab.is_visible("Pause")
+}
+
+test "the keys do what the help says, and nothing while it's open" {
+  tab = open_drill("Calm night")
+  for key in ["m", "b", "2"] { tab.press(key) }
+  expect true_time(tab) == "23:59:40.000"
+  expect tab.has_text(css(".toasts"), "Criminal stamped it")
+  tab.press("?")
+  expect tab.has_text(css("dialog"), "File with Criminal")
+  tab.press("1")
+  tab.click("Close")
+  expect tab.count("Your filing: On time") == 1
+  tab.press("p")
+  expect tab.is_visible("Pause")
+}
+
+test "typing in the docket's search files nothing" {
+  tab = open_drill("Calm night")
+  tab.press_in(css("#docket input[type=search]"), "1")
+  expect tab.count(css("#verdicts .filing")) == 3
 }

@@ -1,11 +1,15 @@
 // The page's state: the night that's being played, and how fast.
+import widgets/toasts
+import ./format
 import ./sim/drill { Drill }
 import ./sim/night { Action, night_end }
 import ./sim/receipt { Receipt, receipts_of }
 import ./sim/replay { Replay }
+import ./sim/station { Office }
 
 // A drill opens a minute into its night, so that there's already something to see.
 const opening_time = -180_000
+pub const rush_start = -10_000
 
 // A hidden tab gets no frames, and mustn't miss midnight when it comes back.
 const longest_frame = 250.0
@@ -18,7 +22,7 @@ pub table Pace | label: Str {
 }
 
 // The night waits while one of these is open.
-pub type Overlay = receipt(Receipt)
+pub type Overlay = help | receipt(Receipt)
 
 pub var overlay: Overlay? = none
 pub var replay = Replay(:one_liar, opening_time)
@@ -49,7 +53,19 @@ pub fn start_over() { @replay = Replay(@replay.drill, opening_time) }
 
 pub fn act(action: Action) { @replay.act(action) }
 
+pub fn file_now(office: Office) {
+  act(:file(office, "Your filing"))
+  filing = @receipts.last()?.filing else panic("the filing wasn't stamped")
+  toasts.show(
+    "{office.label} stamped it {format.to_milli(filing.stamp)}. {filing.verdict().label}."
+  )
+}
+
 pub fn seek(time: Int) { @replay.seek(time) }
+
+pub fn step_back() { seek(@now - 10_000) }
+
+pub fn go_to_rush() { seek(rush_start) }
 
 pub fn set_pace(chosen: Pace) { @pace = chosen }
 

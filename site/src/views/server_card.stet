@@ -1,8 +1,7 @@
-import widgets/toasts
 import ../console
 import ../format
 import ../rules/server { max_drift }
-import ../sim/station { Office, Station }
+import ../sim/station { Station }
 import ./drift_chart { DriftChart }
 import ./toggle { Toggle }
 
@@ -38,7 +37,11 @@ view Controls(station: Station) {
   live drift = station.server.drift
 
   <div class="controls">
-    <button class="small file" aria-label="File now: {@office.label}" on.click={file_now(@office)}>
+    <button
+      class="small file"
+      aria-label="File now: {@office.label}"
+      on.click={console.file_now(@office)}
+    >
       "File now"
     </button>
     <Toggle
@@ -66,14 +69,6 @@ view Controls(station: Station) {
     />
     <span class="drift caption">"Drift {format.signed(@drift)} ms/s"</span>
   </div>
-}
-
-fn file_now(office: Office) {
-  console.act(:file(office, "Your filing"))
-  filing = console.receipts.last()?.filing else panic("the filing wasn't stamped")
-  toasts.show(
-    "{office.label} stamped it {format.to_milli(filing.stamp)}. {filing.verdict().label}."
-  )
 }
 
 fn speed_text(per_thousand: Int) -> Text {

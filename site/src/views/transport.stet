@@ -6,9 +6,6 @@ import ../sim/night { night_end, night_start }
 import ./dial { Dial }
 import ./scale { whole_night }
 
-pub const step_back = 10_000
-pub const last_seconds = -10_000
-
 pub view Transport() {
   <section class="transport" aria-label="Playback">
     <div class="true-time">
@@ -36,10 +33,10 @@ view Buttons() {
       <Icon name={if console.is_playing { icons.pause } else { icons.play }}/>
       if console.is_playing { "Pause" } else if console.is_over { "Replay" } else { "Play" }
     </button>
-    <IconButton label="Back 10 seconds" on.click={console.seek(console.now - step_back)}>
+    <IconButton label="Back 10 seconds" on.click={console.step_back()}>
       <Icon name={icons.rewind}/>
     </IconButton>
-    <IconButton label="Go to 23:59:50" on.click={console.seek(last_seconds)}>
+    <IconButton label="Go to 23:59:50" on.click={console.go_to_rush()}>
       <Icon name={icons.skip_forward}/>
     </IconButton>
     <IconButton label="Start this drill over" on.click={console.start_over()}>

@@ -5,7 +5,6 @@ import ../sim/receipt { Receipt, Tally, receipts_of, tally_of }
 import ../sim/replay { Replay }
 import ./filing_track { FilingTrack, around_midnight }
 import ./marks { Axis }
-import ./transport { last_seconds }
 
 pub view Verdicts() {
   live tally = tally_of(console.receipts)
@@ -30,10 +29,10 @@ pub view Verdicts() {
 view Filings() {
   <div class="filings">
     for receipt in console.receipts key receipt.filing.number { <FilingRow receipt={receipt}/> }
-    if console.now < last_seconds {
+    if console.now < console.rush_start {
       <div class="waiting">
         <p class="muted">"The rush comes in the last ten seconds."</p>
-        <button on.click={console.seek(last_seconds)}>"Skip to the rush"</button>
+        <button on.click={console.go_to_rush()}>"Skip to the rush"</button>
       </div>
     }
   </div>

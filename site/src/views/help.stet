@@ -1,0 +1,40 @@
+import widgets/dialog
+import widgets/shortcuts
+import ../keys
+import ../rules/server_clock { crystal_tolerance, max_slew }
+import ../sim/station { poll_interval }
+
+pub view Help(on.close) {
+  <dialog.Sheet side={:right} aria-label="Help" on.close={on.close()}>
+    <div class="stack">
+      <header>
+        <h2>"How it works"</h2>
+        <button on.click={on.close()}>"Close"</button>
+      </header>
+      <Topic title="Sources vote.">
+        "Every {poll_interval / 1000} seconds, each server asks its sources for the time, and each replies with a range. "
+        "Marzullo's algorithm finds where the most ranges overlap, and a source that misses that place is rejected."
+      </Topic>
+      <Topic title="Clocks are never set back.">
+        "A server closes the gap by running up to {max_slew / 10}% fast or slow. "
+        "On its chart, the line is its clock, and the band is where it thinks the true time could be."
+      </Topic>
+      <Topic title="It takes a majority.">
+        "Unless more than half of the sources agree, a server is unsynchronized, and its uncertainty grows by {crystal_tolerance} ms a second. "
+        "A source that has vanished still counts, until you remove it."
+      </Topic>
+      <Topic title="The range decides, and not the stamp.">
+        "A filing could have arrived at any time that a majority allows. It's late only if all of those are after midnight. "
+        "It can be miscalled only if its server once found a majority while half or more of the sources were lying or silent."
+      </Topic>
+      <p class="caption">
+        "Drift, lag and corrections are about a hundred times their real size, so that they show in a few minutes."
+      </p>
+      <shortcuts.Sheet commands={keys.commands}/>
+    </div>
+  </dialog.Sheet>
+}
+
+view Topic(title: Str, children: view()) {
+  <p class="muted"><strong>"{title} "</strong>children()</p>
+}
