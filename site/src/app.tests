@@ -69,3 +69,19 @@ test "typing in the docket's search files nothing" {
   tab.press_in(css("#docket input[type=search]"), "1")
   expect tab.count(css("#verdicts .filing")) == 3
 }
+
+test "the page fits a phone, a tablet and a laptop" {
+  tab = open_drill("Conspiracy")
+  go_to(tab, 20_000)
+  for width in [360, 900, 1280] {
+    tab.resize(width, 800)
+    expect not tab.overflows_horizontally(css("html"))
+  }
+}
+
+test "random use doesn't break the page" {
+  set_time_limit(120s)
+  tab = open_drill("Conspiracy")
+  tab.set_frame_rate(4)
+  tab.run_random_steps(80)
+}

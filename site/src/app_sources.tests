@@ -94,3 +94,16 @@ test "a fault outlasts a rewind and a look at another drill, but not starting ov
   tab.click("Start this drill over")
   expect standings(tab).starts_with("Agrees")
 }
+
+test "a handle stays under the mouse while the night plays" {
+  tab = open_drill("Calm night")
+  tab.resize(1366, 900)
+  tab.click("Play")
+  track = css("#source-gps .track")
+  width = tab.bounding_box(track).width
+  tab.point_at(track, width / 2.0, 20.0)
+  tab.pointer_down()
+  tab.point_at(track, width / 4.0, 20.0)
+  tab.pointer_up()
+  expect tab.value("Size of lie: Roof GPS") == "-1000" and standings(tab).starts_with("Rejected")
+}

@@ -1,6 +1,6 @@
 // The filings as a clerk would want them: in a table to search, sort and filter.
 import fields
-import extra/data_table { DataTable, column }
+import extra/data_table { column }
 import ../console
 import ../format
 import ../sim/receipt { Receipt }
@@ -21,7 +21,7 @@ fn entry_for(receipt: Receipt) -> Entry {
 
 pub view Docket() {
   live columns = [
-    column("number", "No.", cell_class: "wide-only", searchable: false),
+    column("number", "No.", hidden: true, searchable: false),
     column("title", "Filing", cell_class: "card-top"),
     column("server", "Server", filter: true),
     column("stamp", "Stamped", searchable: false),
@@ -34,13 +34,20 @@ pub view Docket() {
 
   <section id="docket" class="panel">
     <header><h2>"Docket"</h2></header>
-    <DataTable table={@table} label="Docket" empty="Nothing has been filed yet.">
+    <data_table.Toolbar table={@table}/>
+    <data_table.Table
+      table={@table}
+      class="rows"
+      label="Docket"
+      empty="Nothing has been filed yet."
+    >
       view cell(entry, field) {
         if console.receipts.get(entry.number - 1) is some(receipt) {
           <Cell receipt={receipt} field={field} text={@table.cell_text(entry, field)}/>
         }
       }
-    </DataTable>
+    </data_table.Table>
+    <data_table.Footer table={@table}/>
   </section>
 }
 

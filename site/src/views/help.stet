@@ -28,7 +28,7 @@ pub view Help(on.close) {
         "It can be miscalled only if its server once found a majority while half or more of the sources were lying or silent."
       </Topic>
       <p class="caption">
-        "Drift, lag and corrections are about a hundred times their real size, so that they show in a few minutes."
+        "Drift, lag and corrections are far larger than in life, so that they show in a few minutes."
       </p>
       <shortcuts.Sheet commands={keys.commands}/>
     </div>

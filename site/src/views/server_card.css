@@ -8,11 +8,12 @@ dl { display: grid; grid-template-columns: repeat(3, 1fr); gap: 0.25rem; margin:
 dt { color: var(--muted-foreground); font-size: 0.75rem; font-weight: normal }
 dd { margin: 0; font-family: var(--font-digits); white-space: nowrap }
 
-.controls { display: flex; align-items: center; gap: 0.25rem }
+.controls { display: flex; flex-wrap: wrap; gap: 0.25rem }
+.crystal { display: flex; flex: 1 1 9rem; align-items: center; gap: 0.25rem }
 .controls input { flex: 1; width: 0; min-width: 0; margin-inline: 0.5rem 0 }
 .file { color: var(--brass) }
 .drift { min-width: 5rem; text-align: end; white-space: nowrap }
 
-@container (width < 23.5rem) {
+@container (width < 22.5rem) {
   .reading { order: 1; width: 100% }
 }

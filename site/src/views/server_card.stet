@@ -25,7 +25,7 @@ pub view ServerCard(station: Station, reach: Int) {
     <dl>
       <div><dt>"Uncertainty"</dt><dd>"±{format.length(@clock.uncertainty())}"</dd></div>
       <div><dt>"Really off by"</dt><dd>{format.offset(station.server.error())}</dd></div>
-      <div><dt>"Running"</dt><dd>{speed_text(@clock.speed_change())}</dd></div>
+      <div><dt>"Correction"</dt><dd>{speed_text(@clock.speed_change())}</dd></div>
     </dl>
     <DriftChart name={station.office.label} history={station.history} reach={reach}/>
     <Controls station={station}/>
@@ -59,22 +59,24 @@ view Controls(station: Station) {
     >
       "Jump"
     </button>
-    <input
-      type="range"
-      aria-label="Drift: {@office.label}"
-      min={-max_drift}
-      max={max_drift}
-      value={@drift}
-      on.input={console.act(:set_drift(@office, value))}
-    />
-    <span class="drift caption">"Drift {format.signed(@drift)} ms/s"</span>
+    <div class="crystal">
+      <input
+        type="range"
+        aria-label="Drift: {@office.label}"
+        min={-max_drift}
+        max={max_drift}
+        value={@drift}
+        on.input={console.act(:set_drift(@office, value))}
+      />
+      <span class="drift caption">"Drift {format.signed(@drift)} ms/s"</span>
+    </div>
   </div>
 }
 
 fn speed_text(per_thousand: Int) -> Text {
-  if per_thousand == 0 { return "steady" }
+  if per_thousand == 0 { return "none" }
   percent = (F64(per_thousand.abs()) / 10.0).to_fixed(1)
   if per_thousand > 0 { "{percent}% fast" } else { "{percent}% slow" }
 }
 
-expect (speed_text(-50), speed_text(0), speed_text(3)) == ("5.0% slow", "steady", "0.3% fast")
+expect (speed_text(-50), speed_text(0), speed_text(3)) == ("5.0% slow", "none", "0.3% fast")

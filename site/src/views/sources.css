@@ -88,9 +88,16 @@ input::-moz-range-thumb {
   background: var(--ivory);
 }
 
+/* A finger that's scrolling the page shouldn't start a lie, so only the thumb takes touches. */
+@media (pointer: coarse) {
+  input { --thumb: 18px; pointer-events: none }
+  input::-webkit-slider-thumb { pointer-events: auto; opacity: 0.7 }
+  input::-moz-range-thumb { pointer-events: auto; opacity: 0.7 }
+}
+
 #finding { margin: 0; color: var(--ivory) }
 
 @container (width < 40rem) {
-  .lane { grid-template: "name side" "track track" / 1fr 15.5rem; gap: 0.3rem }
+  .lane { grid-template: "name side" "track track" / 1fr 14.5rem; gap: 0.3rem }
   .lane:has(.name) { margin-top: 0.7rem }
 }
