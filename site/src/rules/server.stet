@@ -64,6 +64,7 @@ pub fn Server.hear(edit self, replies: [Span], asked: Size) {
 }
 
 pub fn Server.jump_ahead(edit self, millis: Size) {
+  claim @clock.stamp() >= old @clock.stamp()
   claim @was_misled == old @was_misled
 
   @clock.jump_ahead(millis)
@@ -71,6 +72,7 @@ pub fn Server.jump_ahead(edit self, millis: Size) {
 
 pub fn Server.stamp_filing(edit self, number: Int) {
   claim @filings.size == old @filings.size + 1 and @filings.last()?.arrived == @now
+  claim @filings.last()?.stamp == @clock.stamp()
   claim @was_misled == old @was_misled
 
   @filings.push(Filing {

@@ -26,6 +26,8 @@ pub data Condition {
   is_removed: Bool = false,
 }
 
+pub spec fn Condition.is_truthful(self) -> Bool { @lie == 0 and not @is_silent and not @is_removed }
+
 // The range that a server works out from this source's answer. `seed` picks the answer's jitter.
 pub fn Source.reply(self, condition: Condition, now: Int, seed: Int) -> Span? {
   claim (result is none) == (condition.is_silent or condition.is_removed)

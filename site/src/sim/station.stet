@@ -1,4 +1,5 @@
 // One of the court's servers, with its network link and the records that the console draws.
+import ../rules/marzullo { votes_for }
 import ../rules/server { BootOffset, Drift, Server }
 import ../rules/span { Span }
 import ./source { Condition, Source }
@@ -46,6 +47,14 @@ pub fn Station.new(office: Office, now: Int) -> Station {
 
 // Asks every source that hasn't been removed. `conditions` has an entry for each source, in order.
 pub fn Station.poll(edit self, conditions: [Condition]) {
+  require conditions.size == Source.all.size
+
+  // While most of the sources in use answer honestly, nothing that the rest do can mislead it.
+  claim if 2 * conditions.count(it => it.is_truthful())
+      > conditions.count(it => not it.is_removed) {
+    @server.was_misled == old @server.was_misled
+  }
+
   now = @server.now
 
   // Polls in the same interval share their jitter, so an extra one only shows what was changed.
@@ -58,6 +67,13 @@ pub fn Station.poll(edit self, conditions: [Condition]) {
     }),
   }
 
+  if not @is_unplugged {
+    proof truthful_sources_vote(conditions, @last_poll.replies, now)
+  }
+
+  prove if @is_unplugged { @last_poll.heard().is_empty() }
+  prove @is_unplugged
+    or conditions.count(it => it.is_truthful()) <= votes_for(@last_poll.heard(), now)
   @server.hear(@last_poll.heard(), @last_poll.asked)
 }
 
@@ -75,4 +91,18 @@ pub fn Station.standing_of(self, source: Source, condition: Condition) -> Standi
   reply = @last_poll.replies[Int(source)] else return :silent
   agreement = @server.clock.agreement else return :unconfirmed
   if reply.has(agreement.best.middle()) { :agrees } else { :rejected }
+}
+
+proof fn truthful_sources_vote(conditions: [Condition], replies: [Span?], now: Int) {
+  require replies.size == conditions.size
+  require every i, condition in conditions {
+    if condition.is_truthful() { replies[i] is some(reply) and reply.has(now) }
+  }
+
+  claim conditions.count(it => it.is_truthful())
+    <= replies.filter_map(reply => reply).count(reply => reply.has(now))
+
+  if replies.size > 0 {
+    truthful_sources_vote(conditions[..replies.size - 1], replies[..replies.size - 1], now)
+  }
 }
