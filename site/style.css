@@ -17,12 +17,12 @@
   --doubt: #f2c14e;
   --bad: #ff8a7a;
   --wrong: #e9a0ff;
-  --background: #0b101a;
-  --card: #131b29;
-  --popover: #182233;
-  --muted: #1b2638;
-  --secondary: #202c40;
-  --accent: #28364d;
+  --background: light-dark(#fff, #0b101a);
+  --card: light-dark(#fff, #131b29);
+  --popover: light-dark(#fff, #182233);
+  --muted: light-dark(#fff, #1b2638);
+  --secondary: light-dark(#fff, #1e2a3d);
+  --accent: light-dark(#fff, #233046);
   --border: #263247;
 }
 
