@@ -13,7 +13,6 @@ pub fn sorted_starts(spans: [Span]) -> List<Int> {
     every i, start in starts { (start <= time) == (i < started_by(spans, time)) }
   } by {
     earlier_times_lead(starts, time + 1)
-    prove starts.count(other => other < time + 1) == started_by(spans, time)
   }
 
   starts
@@ -30,7 +29,6 @@ pub fn sorted_ends(spans: [Span]) -> List<Int> {
     every i, end in ends { (end < time) == (i < ended_before(spans, time)) }
   } by {
     earlier_times_lead(ends, time)
-    prove ends.count(other => other < time) == ended_before(spans, time)
   }
 
   ends
@@ -42,12 +40,6 @@ pub spec fn started_by(spans: [Span], time: Int) -> Int {
 
 pub spec fn ended_before(spans: [Span], time: Int) -> Int {
   spans.count(span => span.latest < time)
-}
-
-pub proof fn votes_are_open_ranges(spans: [Span], time: Int) {
-  claim spans.count(span => span.has(time)) == started_by(spans, time) - ended_before(spans, time)
-
-  if spans.size > 0 { votes_are_open_ranges(spans[1..], time) }
 }
 
 pub proof fn starts_come_first(spans: [Span], time: Int) {

@@ -1,6 +1,6 @@
 // Marzullo's algorithm. Each source replies with a range that it says holds the true time, and so
 // votes for every time in that range.
-import ./edges { ended_before, sorted_ends, sorted_starts, started_by, votes_are_open_ranges }
+import ./edges { ended_before, sorted_ends, sorted_starts, started_by, starts_come_first }
 import ./span { Span }
 
 pub data Agreement {
@@ -45,8 +45,6 @@ pub fn find_agreement(replies: [Span], asked: Size) -> Agreement? {
   ends = sorted_ends(replies)
   prove every time: Int {
     votes_for(replies, time) == started_by(replies, time) - ended_before(replies, time)
-  } by {
-    votes_are_open_ranges(replies, time)
   }
 
   // Sweep from early to late, counting the ranges that have started and not yet ended.
@@ -67,7 +65,7 @@ pub fn find_agreement(replies: [Span], asked: Size) -> Agreement? {
       index > 0 and found.possible.earliest <= starts[index - 1]
     }
 
-    prove start <= ends[index] by { edges.starts_come_first(replies, start) }
+    prove start <= ends[index] by { starts_come_first(replies, start) }
     while ends[closed] < start {
       invariant 0 <= closed <= ended_before(replies, start)
 
