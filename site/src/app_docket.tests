@@ -32,3 +32,11 @@ test "a server's stamps rise even while it works off a jump" {
   stamps = tab.texts(css("#docket .stamp"))
   expect stamps.size == 5 and stamps[0] > stamps[1] > stamps[2]
 }
+
+test "sorting by stamp follows the stamps, and not the true order" {
+  tab = open_drill("Runaway clock")
+  go_to(tab, 0)
+  expect tab.texts(css("#docket td .link"))[0] == "Hale v. Meridian Bank"
+  tab.click(role(:button, "Stamped"))
+  expect tab.texts(css("#docket td .link")).last() == "State v. Okafor"
+}

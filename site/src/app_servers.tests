@@ -36,6 +36,7 @@ test "a chart starts at its clock's error, and turns amber where the majority wa
   expect line.starts_with("0.0,15.0 ") and line.words().list().size == 61
   expect (tab.count(css("#server-civil polygon")), tab.count(css("#server-civil polygon.adrift")))
     == (2, 1)
+  expect tab.attribute(css("#server-civil polygon.adrift"), "points")?.starts_with("11.2,") == true
 
   // Criminal's range falls behind by 9 ms a second, which passes two seconds before the end.
   go_to(tab, 20_000)

@@ -84,3 +84,11 @@ test "the night waits while a receipt is open" {
   wait(1s)
   expect true_time(tab) > opened_at
 }
+
+test "each lane has its verdict's color, and a distant filing gives its least lateness" {
+  tab = open_drill("Blackout")
+  go_to(tab, 20_000)
+  expect ["on_time", "uncertain", "late"].map(name => tab.count(css(".filing .called-{name}")))
+    == [9, 7, 3]
+  expect tab.texts(css("#verdicts .after")) == ["7 s over →"]
+}
