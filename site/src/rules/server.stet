@@ -16,7 +16,12 @@ pub type BootOffset = Int where -boot_error <= it <= boot_error
 
 pub data Filing { number: Int, stamp: Int, possible: Span, was_synchronized: Bool, arrived: Int }
 
-pub fn Filing.verdict(self) -> Verdict { judge(@possible) }
+pub fn Filing.verdict(self) -> Verdict {
+  claim (result == :late) == (@possible.earliest > 0)
+  claim (result == :on_time) == (@possible.latest <= 0)
+
+  judge(@possible)
+}
 
 pub type Server {
   pub readonly now: Int,
@@ -40,6 +45,7 @@ pub type Server {
 
 pub fn Server.new(now: Int, offset: BootOffset, drift: Drift) -> Server {
   claim not result.was_misled
+  claim result.clock.possible() == Span(now + offset - 1000, now + offset + 1000)
 
   Server { now, clock: ServerClock(now + offset, boot_error), drift }
 }
@@ -48,6 +54,10 @@ pub fn Server.run_for(edit self, millis: Size) {
   claim @clock.stamp() >= old @clock.stamp()
   claim if millis > 0 { is_wider(@clock.bounds, old @clock.bounds) }
   claim @was_misled == old @was_misled
+  claim @now == old @now + millis
+
+  // The clock ticks by what its crystal counts, and nothing else happens to it.
+  claim @clock == (old @clock).after_tick(millis * (1000 + @drift))
 
   @clock.tick(millis * (1000 + @drift))
   @now += millis
@@ -56,6 +66,7 @@ pub fn Server.run_for(edit self, millis: Size) {
 pub fn Server.hear(edit self, replies: [Span], asked: Size) {
   spec is_truthful = 2 * votes_for(replies, old @now) > asked
   claim @was_misled == (old @was_misled or (@clock.is_synchronized() and not is_truthful))
+  claim @clock == (old @clock).after_hearing(replies, asked)
 
   @clock.hear(replies, asked)
   if @clock.is_synchronized() and votes_for(replies, @now) < majority_of(asked) {
@@ -64,7 +75,7 @@ pub fn Server.hear(edit self, replies: [Span], asked: Size) {
 }
 
 pub fn Server.jump_ahead(edit self, millis: Size) {
-  claim @clock.stamp() >= old @clock.stamp()
+  claim @clock.stamp() == old @clock.stamp() + millis and @clock.bounds == old @clock.bounds
   claim @was_misled == old @was_misled
 
   @clock.jump_ahead(millis)
@@ -73,6 +84,9 @@ pub fn Server.jump_ahead(edit self, millis: Size) {
 pub fn Server.stamp_filing(edit self, number: Int) {
   claim @filings.size == old @filings.size + 1 and @filings.last()?.arrived == @now
   claim @filings.last()?.stamp == @clock.stamp()
+  claim @filings.last()?.possible == @clock.possible()
+  claim @filings.last()?.was_synchronized == @clock.is_synchronized()
+  claim @clock == old @clock
   claim @was_misled == old @was_misled
 
   @filings.push(Filing {

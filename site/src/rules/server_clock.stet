@@ -29,6 +29,9 @@ pub type ServerClock {
 
 // A clock that shows `time`, and is known to be within `error` of the truth, both in milliseconds.
 pub fn ServerClock.new(time: Int, error: Size) -> ServerClock {
+  claim result.stamp() == time and not result.is_synchronized()
+  claim result.possible() == Span(time - error, time + error)
+
   ServerClock {
     reading: time * nanos_per_milli,
     bounds: in_nanos(Span(time - error, time + error)),
@@ -49,6 +52,10 @@ pub fn ServerClock.tick(edit self, counted: Size) {
   claim if counted > 0 { is_wider(@bounds, old @bounds) }
   claim @agreement == old @agreement
 
+  // Each end of the bounds keeps pace with the crystal, and spreads by just 5 ms a second.
+  claim 1000 * (@bounds.earliest - old @bounds.earliest) == 995 * nominal
+  claim 1000 * (@bounds.latest - old @bounds.latest) == 1005 * nominal
+
   adjustment = @correction.clamp(-counted * @slew, counted * @slew)
   @reading += counted * nanos_per_micro + adjustment
   @correction -= adjustment
@@ -56,6 +63,13 @@ pub fn ServerClock.tick(edit self, counted: Size) {
     @bounds.earliest + counted * (nanos_per_micro - crystal_tolerance),
     @bounds.latest + counted * (nanos_per_micro + crystal_tolerance),
   )
+}
+
+// The clock that `tick` would leave. This is for the claims of the code that runs it.
+pub fn ServerClock.after_tick(self, counted: Size) -> ServerClock {
+  var clock = copy self
+  clock.tick(counted)
+  clock
 }
 
 // Takes the replies to a poll of `asked` sources. This changes the clock's speed, and never its
@@ -76,6 +90,12 @@ pub fn ServerClock.hear(edit self, replies: [Span], asked: Size) {
     if 2 * votes_for(replies, time) > asked { @allows(time) }
   }
 
+  // The bounds are no wider than that takes, since a majority votes for each of their ends.
+  claim if @is_synchronized() {
+    2 * votes_for(replies, @possible().earliest) > asked
+      and 2 * votes_for(replies, @possible().latest) > asked
+  }
+
   @agreement = find_agreement(replies, asked)
   found = @agreement else return
   correction = found.best.middle() * nanos_per_milli - @reading
@@ -84,13 +104,28 @@ pub fn ServerClock.hear(edit self, replies: [Span], asked: Size) {
   @correction = correction
 }
 
+// The clock that `hear` would leave. This is for the claims of the code that passes a poll along.
+pub fn ServerClock.after_hearing(self, replies: [Span], asked: Size) -> ServerClock {
+  var clock = copy self
+  clock.hear(replies, asked)
+  clock
+}
+
 // A fault throws the reading forward. The clock can only get back by running slow.
-pub fn ServerClock.jump_ahead(edit self, millis: Size) { @reading += millis * nanos_per_milli }
+pub fn ServerClock.jump_ahead(edit self, millis: Size) {
+  claim @stamp() == old @stamp() + millis and @bounds == old @bounds
+
+  @reading += millis * nanos_per_milli
+}
 
 pub fn ServerClock.is_synchronized(self) -> Bool { @agreement is not none }
 
 // The reading in milliseconds.
-pub fn ServerClock.stamp(self) -> Int { @reading.floor_div(nanos_per_milli) }
+pub fn ServerClock.stamp(self) -> Int {
+  claim 0 <= @reading - result * 1_000_000 < 1_000_000
+
+  @reading.floor_div(nanos_per_milli)
+}
 
 // The bounds in milliseconds, rounded outward so that no possible time is lost.
 pub fn ServerClock.possible(self) -> Span {
@@ -98,11 +133,19 @@ pub fn ServerClock.possible(self) -> Span {
     if @allows(time) { result.has(time) }
   }
 
+  // Rounding adds less than a millisecond at each end.
+  claim 0 <= @bounds.earliest - result.earliest * 1_000_000 < 1_000_000
+  claim 0 <= result.latest * 1_000_000 - @bounds.latest < 1_000_000
+
   Span(@bounds.earliest.floor_div(nanos_per_milli), @bounds.latest.ceil_div(nanos_per_milli))
 }
 
 // How far the true time may be from the middle of the bounds, in milliseconds.
-pub fn ServerClock.uncertainty(self) -> Int { @bounds.width().ceil_div(2 * nanos_per_milli) }
+pub fn ServerClock.uncertainty(self) -> Int {
+  claim 0 <= result * 2_000_000 - (@bounds.latest - @bounds.earliest) < 2_000_000
+
+  @bounds.width().ceil_div(2 * nanos_per_milli)
+}
 
 // How much faster than its crystal the clock is running, in parts per thousand.
 pub fn ServerClock.speed_change(self) -> Int { @correction.clamp(-1, 1) * @slew }
