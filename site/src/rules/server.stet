@@ -42,6 +42,23 @@ pub type Server {
     filing.verdict() != if filing.arrived <= deadline { Verdict.late } else { Verdict.on_time }
   }
   claim @was_misled or @clock.allows(@now)
+  // A filing is never changed or dropped once it's stamped, so no verdict is ever revised.
+  claim every method { keeps_filings(old @filings, @filings) }
+  // Only time and the Jump fault move its clock, and nothing moves it back.
+  claim every method except [run_for, jump_ahead] { @clock.reading == old @clock.reading }
+  claim every method { @clock.stamp() >= old @clock.stamp() }
+  // Only a poll can synchronize it, mislead it or make it surer of the time.
+  claim every method except [hear] {
+    @clock.agreement == old @clock.agreement
+      and @was_misled == old @was_misled
+      and not is_wider(old @clock.bounds, @clock.bounds)
+  }
+  claim every method except [run_for] { @now == old @now }
+  claim every method except [stamp_filing] { @filings.size == old @filings.size }
+
+pub spec fn keeps_filings(before: [Filing], after: [Filing]) -> Bool {
+  before.size <= after.size and every i, filing in before { after[i] == filing }
+}
 
 pub fn Server.new(now: Int, offset: BootOffset, drift: Drift) -> Server {
   claim not result.was_misled
@@ -51,9 +68,7 @@ pub fn Server.new(now: Int, offset: BootOffset, drift: Drift) -> Server {
 }
 
 pub fn Server.run_for(edit self, millis: Size) {
-  claim @clock.stamp() >= old @clock.stamp()
   claim if millis > 0 { is_wider(@clock.bounds, old @clock.bounds) }
-  claim @was_misled == old @was_misled
   claim @now == old @now + millis
 
   // The clock ticks by what its crystal counts, and nothing else happens to it.
@@ -76,7 +91,6 @@ pub fn Server.hear(edit self, replies: [Span], asked: Size) {
 
 pub fn Server.jump_ahead(edit self, millis: Size) {
   claim @clock.stamp() == old @clock.stamp() + millis and @clock.bounds == old @clock.bounds
-  claim @was_misled == old @was_misled
 
   @clock.jump_ahead(millis)
 }
@@ -87,7 +101,6 @@ pub fn Server.stamp_filing(edit self, number: Int) {
   claim @filings.last()?.possible == @clock.possible()
   claim @filings.last()?.was_synchronized == @clock.is_synchronized()
   claim @clock == old @clock
-  claim @was_misled == old @was_misled
 
   @filings.push(Filing {
     number,

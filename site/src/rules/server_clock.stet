@@ -26,6 +26,13 @@ pub type ServerClock {
   pub readonly agreement: Agreement? = none,
 }
   claim @correction == 0 or @slew > 0
+  // Only time and the Jump fault move the reading, and nothing moves it back.
+  claim every method except [tick, jump_ahead] { @reading == old @reading }
+  claim every method { @reading >= old @reading }
+  // Only a poll can synchronize it, or make it surer of the time.
+  claim every method except [hear] {
+    @agreement == old @agreement and not is_wider(old @bounds, @bounds)
+  }
 
 // A clock that shows `time`, and is known to be within `error` of the truth, both in milliseconds.
 pub fn ServerClock.new(time: Int, error: Size) -> ServerClock {
@@ -50,7 +57,6 @@ pub fn ServerClock.tick(edit self, counted: Size) {
   claim 0 <= @correction <= old @correction or old @correction <= @correction <= 0
   claim if counted > 0 and old @correction != 0 { @correction != old @correction }
   claim if counted > 0 { is_wider(@bounds, old @bounds) }
-  claim @agreement == old @agreement
 
   // Each end of the bounds keeps pace with the crystal, and spreads by just 5 ms a second.
   claim 1000 * (@bounds.earliest - old @bounds.earliest) == 995 * nominal
@@ -75,7 +81,6 @@ pub fn ServerClock.after_tick(self, counted: Size) -> ServerClock {
 // Takes the replies to a poll of `asked` sources. This changes the clock's speed, and never its
 // reading. Without a majority it believes none of them, and finishes the correction that it had.
 pub fn ServerClock.hear(edit self, replies: [Span], asked: Size) {
-  claim @reading == old @reading
   claim @is_synchronized() == (any time: Int { 2 * votes_for(replies, time) > asked })
   claim if not @is_synchronized() { identical(self, ServerClock { ..old self, agreement: none }) }
 
