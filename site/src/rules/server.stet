@@ -3,7 +3,7 @@
 import ./marzullo { majority_of, votes_for }
 import ./server_clock { ServerClock, is_wider }
 import ./span { Span }
-import ./verdict { Verdict, deadline, judge }
+import ./verdict { Verdict, judge }
 
 // How many milliseconds a crystal gains each second. It's within the tolerance that the clock
 // allows for, and about a hundred times a real crystal's, so that it shows in minutes.
@@ -14,7 +14,15 @@ pub type Drift = Int where -max_drift <= it <= max_drift
 const boot_error = 1000
 pub type BootOffset = Int where -boot_error <= it <= boot_error
 
-pub data Filing { number: Int, stamp: Int, possible: Span, was_synchronized: Bool, arrived: Int }
+pub data Filing {
+  number: Int,
+  stamp: Int,
+  possible: Span,
+  was_synchronized: Bool,
+  // Only the simulation knows these: when it truly arrived, and whether its server was misled then.
+  arrived: Int,
+  was_misled: Bool = false,
+}
 
 pub fn Filing.verdict(self) -> Verdict {
   claim (result == :late) == (@possible.earliest > 0)
@@ -23,25 +31,29 @@ pub fn Filing.verdict(self) -> Verdict {
   judge(@possible)
 }
 
+// Nobody who filed in time is called late, and nobody late is called on time.
+pub spec fn Filing.is_called_fairly(self) -> Bool {
+  @verdict() != if @arrived <= 0 { Verdict.late } else { Verdict.on_time }
+}
+
 pub type Server {
   pub readonly now: Int,
   pub readonly clock: ServerClock,
   pub drift: Drift,
   pub readonly filings: List<Filing> = [],
-  // Whether it has ever synchronized while no majority of its sources was telling the truth.
-  pub readonly was_misled: Bool = false,
+  // Whether, the last time that it synchronized, no majority of its sources was telling the truth.
+  pub readonly is_misled: Bool = false,
 }
   // Its stamps never run backward.
   claim every later in 0..@filings.size {
     every earlier in 0..later { @filings[earlier].stamp <= @filings[later].stamp }
   }
   claim every filing in @filings { filing.stamp <= @clock.stamp() }
-  // Unless it was misled, nobody who filed in time is called late, and nobody late is called on
-  // time.
-  claim @was_misled or every filing in @filings {
-    filing.verdict() != if filing.arrived <= deadline { Verdict.late } else { Verdict.on_time }
+  // Only a filing that it took while misled can be miscalled.
+  claim every filing in @filings {
+    filing.was_misled or (filing.possible.has(filing.arrived) and filing.is_called_fairly())
   }
-  claim @was_misled or @clock.allows(@now)
+  claim @is_misled or @clock.allows(@now)
   // A filing is never changed or dropped once it's stamped, so no verdict is ever revised.
   claim every method { keeps_filings(old @filings, @filings) }
   // Only time and the Jump fault move its clock, and nothing moves it back.
@@ -50,7 +62,7 @@ pub type Server {
   // Only a poll can synchronize it, mislead it or make it surer of the time.
   claim every method except [hear] {
     @clock.agreement == old @clock.agreement
-      and @was_misled == old @was_misled
+      and @is_misled == old @is_misled
       and not is_wider(old @clock.bounds, @clock.bounds)
   }
   claim every method except [run_for] { @now == old @now }
@@ -61,7 +73,7 @@ pub spec fn keeps_filings(before: [Filing], after: [Filing]) -> Bool {
 }
 
 pub fn Server.new(now: Int, offset: BootOffset, drift: Drift) -> Server {
-  claim not result.was_misled
+  claim not result.is_misled
   claim result.clock.possible() == Span(now + offset - 1000, now + offset + 1000)
 
   Server { now, clock: ServerClock(now + offset, boot_error), drift }
@@ -80,13 +92,11 @@ pub fn Server.run_for(edit self, millis: Size) {
 
 pub fn Server.hear(edit self, replies: [Span], asked: Size) {
   spec is_truthful = 2 * votes_for(replies, old @now) > asked
-  claim @was_misled == (old @was_misled or (@clock.is_synchronized() and not is_truthful))
+  claim @is_misled == if @clock.is_synchronized() { not is_truthful } else { old @is_misled }
   claim @clock == (old @clock).after_hearing(replies, asked)
 
   @clock.hear(replies, asked)
-  if @clock.is_synchronized() and votes_for(replies, @now) < majority_of(asked) {
-    @was_misled = true
-  }
+  if @clock.is_synchronized() { @is_misled = votes_for(replies, @now) < majority_of(asked) }
 }
 
 pub fn Server.jump_ahead(edit self, millis: Size) {
@@ -100,6 +110,7 @@ pub fn Server.stamp_filing(edit self, number: Int) {
   claim @filings.last()?.stamp == @clock.stamp()
   claim @filings.last()?.possible == @clock.possible()
   claim @filings.last()?.was_synchronized == @clock.is_synchronized()
+  claim @filings.last()?.was_misled == @is_misled and @filings.last()?.number == number
   claim @clock == old @clock
 
   @filings.push(Filing {
@@ -108,6 +119,7 @@ pub fn Server.stamp_filing(edit self, number: Int) {
     possible: @clock.possible(),
     was_synchronized: @clock.is_synchronized(),
     arrived: @now,
+    was_misled: @is_misled,
   })
 }
 

@@ -15,7 +15,7 @@ test "a lying majority misleads a server into calling a timely filing late" {
   var server = Server(-500, 0, 0)
   server.hear([Span(-600, -400), Span(300, 500), Span(300, 500)], 3)
   server.stamp_filing(1)
-  expect server.was_misled and server.filings[0].verdict() == :late
+  expect server.is_misled and server.filings[0].verdict() == :late
 }
 
 test "being told that it's an hour earlier doesn't turn the stamps back" {
@@ -25,4 +25,16 @@ test "being told that it's an hour earlier doesn't turn the stamps back" {
   server.run_for(100)
   server.stamp_filing(2)
   expect server.filings.map(filing => filing.stamp) == [0, 95]
+}
+
+test "a misled server stays so without a majority, until an honest one puts it right" {
+  var server = Server(-500, 0, 0)
+  server.hear([Span(300, 500)], 1)
+  server.stamp_filing(1)
+  server.hear([Span(-600, -400)], 2)
+  server.stamp_filing(2)
+  server.hear([Span(-600, -400)], 1)
+  server.stamp_filing(3)
+  expect server.filings.map(filing => (filing.was_misled, filing.verdict()))
+    == [(true, :late), (true, :late), (false, :on_time)]
 }

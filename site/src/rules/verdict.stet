@@ -25,6 +25,8 @@ pub fn judge(possible: Span) -> Verdict {
 
 // Whether the verdict says something false of a filing that truly arrived at this time.
 pub fn Verdict.is_wrong_for(self, arrived: Int) -> Bool {
+  claim result == (self == if arrived <= 0 { Verdict.late } else { Verdict.on_time })
+
   match self {
     :on_time => arrived > deadline
     :uncertain => false

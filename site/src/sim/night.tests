@@ -19,10 +19,12 @@ test "clocks that boot wrong settle within the best source's margin" {
 test "two liars are rejected, and three are believed" {
   var night = night_after([:set_lie(:gps, 1200), :set_lie(:lab, 1200)])
   expect standings(night) == [:rejected, :rejected, :agrees, :agrees, :agrees]
-  expect not night.stations[0].server.was_misled
+  expect not night.stations[0].server.is_misled
   night.apply(:set_lie(:pool, 1200))
   expect standings(night) == [:agrees, :agrees, :rejected, :rejected, :agrees]
-  expect night.stations[0].server.was_misled
+  expect night.stations[0].server.is_misled
+  night.apply(:set_lie(:gps, 0))
+  expect not night.stations[0].server.is_misled
 }
 
 test "vanished sources count against the majority until they're removed" {

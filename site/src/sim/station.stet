@@ -49,10 +49,11 @@ pub fn Station.new(office: Office, now: Int) -> Station {
 pub fn Station.poll(edit self, conditions: [Condition]) {
   require conditions.size == Source.all.size
 
-  // While most of the sources in use answer honestly, nothing that the rest do can mislead it.
+  // While most of the sources in use answer honestly, nothing that the rest do can mislead it, and
+  // if it had been misled, it's put right.
   claim if 2 * conditions.count(it => it.is_truthful())
       > conditions.count(it => not it.is_removed) {
-    @server.was_misled == old @server.was_misled
+    @server.is_misled == (@is_unplugged and old @server.is_misled)
   }
 
   now = @server.now
