@@ -10,6 +10,10 @@ pub fn Span.new(earliest: Int, latest: Int) -> Span {
 
 pub fn Span.has(self, time: Int) -> Bool { @earliest <= time <= @latest }
 
+pub spec fn Span.is_within(self, reach: Int, time: Int) -> Bool {
+  time - reach <= @earliest and @latest <= time + reach
+}
+
 pub fn Span.width(self) -> Int { @latest - @earliest }
 
 pub fn Span.middle(self) -> Int {

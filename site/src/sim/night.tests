@@ -36,6 +36,14 @@ test "vanished sources count against the majority until they're removed" {
   expect standings(night) == [:removed, :removed, :agrees, :agrees, :silent]
 }
 
+test "one liar among four silent sources isn't believed" {
+  var night =
+    night_after([Source.lab, :state, :radio, :pool].map(it => Action.set_silent(it, true)))
+  night.apply(:set_lie(:gps, 1200))
+  expect standings(night) == [:unconfirmed, :silent, :silent, :silent, :silent]
+  expect night.stations.all(station => station.server.clock.possible().has(night.now))
+}
+
 test "a lagging source still agrees, with a range that's wider by the round trip" {
   night = night_after([:set_lagging(:gps, true)])
   expect night.stations[0].last_poll.replies[0]?.width() == 240 + 1200

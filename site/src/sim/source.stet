@@ -28,12 +28,30 @@ pub data Condition {
 
 pub spec fn Condition.is_truthful(self) -> Bool { @lie == 0 and not @is_silent and not @is_removed }
 
+pub spec fn Condition.answers(self) -> Bool { not @is_silent and not @is_removed }
+
+// How far its reply can reach from the time that it claims, in milliseconds either way.
+pub spec fn Condition.reach(self) -> Int {
+  if @is_lagging { 1300 } else { 400 }
+}
+
+// Whether a source in this condition could give this reply at this time.
+pub spec fn Condition.could_give(self, reply: Span?, now: Int) -> Bool {
+  range = reply else return not @answers()
+  @answers() and range.has(now + @lie) and range.is_within(@reach(), now + @lie)
+}
+
+pub spec fn count_in_use(conditions: [Condition]) -> Int {
+  conditions.count(it => not it.is_removed)
+}
+
 // The range that a server works out from this source's answer. `seed` picks the answer's jitter.
 pub fn Source.reply(self, condition: Condition, now: Int, seed: Int) -> Span? {
   claim (result is none) == (condition.is_silent or condition.is_removed)
 
   // Lag makes an honest source vague, but never wrong.
   claim if condition.lie == 0 and result is some(range) { range.has(now) }
+  claim condition.could_give(result, now)
 
   if condition.is_silent or condition.is_removed { return none }
   var rng = random.stream(seed, Int(self))

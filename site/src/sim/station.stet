@@ -2,7 +2,7 @@
 import ../rules/marzullo { votes_for }
 import ../rules/server { BootOffset, Drift, Server }
 import ../rules/span { Span }
-import ./source { Condition, Source }
+import ./source { Condition, Source, count_in_use }
 
 pub const poll_interval = 4000
 
@@ -15,7 +15,15 @@ pub table Office | label: Str | boot_offset: BootOffset | drift: Drift {
 // `replies` has an entry for every source, in order.
 pub data Poll { at: Int, asked: Int, replies: List<Span?> }
 
-pub fn Poll.heard(self) -> List<Span> { @replies.filter_map(reply => reply) }
+pub fn Poll.heard(self) -> List<Span> {
+  claim every time: Int { votes_for(result, time) == votes_among(@replies, time) }
+
+  @replies.filter_map(reply => reply)
+}
+
+pub spec fn votes_among(replies: [Span?], time: Int) -> Int {
+  replies.count(reply => reply is some(range) and range.has(time))
+}
 
 // How a clock stood at some time, with its error and its possible range counted from the true time.
 pub data Sample { at: Int, error: Int, possible: Span, is_synchronized: Bool }
@@ -49,10 +57,28 @@ pub fn Station.new(office: Office, now: Int) -> Station {
 pub fn Station.poll(edit self, conditions: [Condition]) {
   require conditions.size == Source.all.size
 
+  // It hears what each source says now, or nothing if it's unplugged.
+  claim @last_poll.at == @server.now and @has_replies_from(conditions)
+
+  // It's synchronized exactly when more than half of the sources in use agree.
+  claim @server.clock.is_synchronized() == (any time: Int {
+    2 * votes_among(@last_poll.replies, time) > count_in_use(conditions)
+  })
+
+  // Those that still answer can't become a majority just because the others have vanished.
+  claim if @is_unplugged or 2 * conditions.count(it => it.answers()) <= count_in_use(conditions) {
+    not @server.clock.is_synchronized()
+  }
+
+  // Its clock hears those replies, and nothing else changes.
+  claim @server.clock == (old @server.clock).after_hearing(@last_poll.heard(), @last_poll.asked)
+  claim @server.clock.reading == old @server.clock.reading
+  claim @server.now == old @server.now and @server.filings == old @server.filings
+  claim @office == old @office and @is_unplugged == old @is_unplugged
+
   // While most of the sources in use answer honestly, nothing that the rest do can mislead it, and
   // if it had been misled, it's put right.
-  claim if 2 * conditions.count(it => it.is_truthful())
-      > conditions.count(it => not it.is_removed) {
+  claim if 2 * conditions.count(it => it.is_truthful()) > count_in_use(conditions) {
     @server.is_misled == (@is_unplugged and old @server.is_misled)
   }
 
@@ -76,6 +102,15 @@ pub fn Station.poll(edit self, conditions: [Condition]) {
   prove @is_unplugged
     or conditions.count(it => it.is_truthful()) <= votes_for(@last_poll.heard(), now)
   @server.hear(@last_poll.heard(), @last_poll.asked)
+}
+
+// Its last poll asked just the sources in use, and has a reply from each that fits its condition.
+pub spec fn Station.has_replies_from(self, conditions: [Condition]) -> Bool {
+  @last_poll.asked == count_in_use(conditions)
+    and @last_poll.replies.size == conditions.size
+    and every i, reply in @last_poll.replies {
+      if @is_unplugged { reply is none } else { conditions[i].could_give(reply, @last_poll.at) }
+    }
 }
 
 pub fn Station.sample(self) -> Sample {
