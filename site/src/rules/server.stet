@@ -123,5 +123,10 @@ pub fn Server.stamp_filing(edit self, number: Int) {
   })
 }
 
+// It's synchronized with the true time, and its range reaches no more than this from it.
+pub spec fn Server.knows_time_within(self, reach: Int) -> Bool {
+  @clock.is_synchronized() and not @is_misled and @clock.possible().is_within(reach, @now)
+}
+
 // How far ahead of the true time its clock is, in milliseconds.
 pub fn Server.error(self) -> Int { @clock.stamp() - @now }

@@ -45,6 +45,16 @@ pub spec fn count_in_use(conditions: [Condition]) -> Int {
   conditions.count(it => not it.is_removed)
 }
 
+// Whether more than half of the sources in use answer honestly, with replies of at most this reach.
+// A reach of 1300 counts every honest source, and one of 400 only those that don't lag.
+pub spec fn are_mostly_honest(conditions: [Condition], reach: Int) -> Bool {
+  2 * count_honest(conditions, reach) > count_in_use(conditions)
+}
+
+pub spec fn count_honest(conditions: [Condition], reach: Int) -> Int {
+  conditions.count(it => it.is_truthful() and it.reach() <= reach)
+}
+
 // The range that a server works out from this source's answer. `seed` picks the answer's jitter.
 pub fn Source.reply(self, condition: Condition, now: Int, seed: Int) -> Span? {
   claim (result is none) == (condition.is_silent or condition.is_removed)

@@ -2,7 +2,7 @@
 import ../rules/marzullo { votes_for }
 import ../rules/server { BootOffset, Drift, Server }
 import ../rules/span { Span }
-import ./source { Condition, Source, count_in_use }
+import ./source { Condition, Source, are_mostly_honest, count_honest, count_in_use }
 
 pub const poll_interval = 4000
 
@@ -76,11 +76,15 @@ pub fn Station.poll(edit self, conditions: [Condition]) {
   claim @server.now == old @server.now and @server.filings == old @server.filings
   claim @office == old @office and @is_unplugged == old @is_unplugged
 
-  // While most of the sources in use answer honestly, nothing that the rest do can mislead it, and
-  // if it had been misled, it's put right.
-  claim if 2 * conditions.count(it => it.is_truthful()) > count_in_use(conditions) {
-    @server.is_misled == (@is_unplugged and old @server.is_misled)
+  // While most of the sources in use answer honestly, nothing that the rest do can mislead it or
+  // make it vaguer than an honest reply. If it had been misled, it's put right.
+  claim every reach: Int {
+    if not @is_unplugged and are_mostly_honest(conditions, reach) {
+      @server.knows_time_within(reach)
+    }
   }
+
+  claim if not @server.clock.is_synchronized() { @server.is_misled == old @server.is_misled }
 
   now = @server.now
 
@@ -94,14 +98,18 @@ pub fn Station.poll(edit self, conditions: [Condition]) {
     }),
   }
 
-  if not @is_unplugged {
-    proof truthful_sources_vote(conditions, @last_poll.replies, now)
-  }
-
   prove if @is_unplugged { @last_poll.heard().is_empty() }
-  prove @is_unplugged
-    or conditions.count(it => it.is_truthful()) <= votes_for(@last_poll.heard(), now)
   @server.hear(@last_poll.heard(), @last_poll.asked)
+
+  spec range = @server.clock.possible()
+  prove every reach: Int {
+    if not @is_unplugged and are_mostly_honest(conditions, reach) {
+      @server.knows_time_within(reach)
+    }
+  } by {
+    honest_sources_decide(conditions, @last_poll.replies, now, reach, range.earliest)
+    honest_sources_decide(conditions, @last_poll.replies, now, reach, range.latest)
+  }
 }
 
 // Its last poll asked just the sources in use, and has a reply from each that fits its condition.
@@ -129,16 +137,24 @@ pub fn Station.standing_of(self, source: Source, condition: Condition) -> Standi
   if reply.has(agreement.best.middle()) { :agrees } else { :rejected }
 }
 
-proof fn truthful_sources_vote(conditions: [Condition], replies: [Span?], now: Int) {
+// Every honest source votes for the true time, and none votes for a time that's out of its reach.
+proof fn honest_sources_decide(
+  conditions: [Condition],
+  replies: [Span?],
+  now: Int,
+  reach: Int,
+  time: Int,
+) {
   require replies.size == conditions.size
-  require every i, condition in conditions {
-    if condition.is_truthful() { replies[i] is some(reply) and reply.has(now) }
+  require every i, reply in replies { conditions[i].could_give(reply, now) }
+
+  claim count_honest(conditions, reach) <= votes_among(replies, now)
+  claim if time < now - reach or time > now + reach {
+    votes_among(replies, time) + count_honest(conditions, reach) <= count_in_use(conditions)
   }
 
-  claim conditions.count(it => it.is_truthful())
-    <= replies.filter_map(reply => reply).count(reply => reply.has(now))
-
   if replies.size > 0 {
-    truthful_sources_vote(conditions[..replies.size - 1], replies[..replies.size - 1], now)
+    last = replies.size - 1
+    honest_sources_decide(conditions[..last], replies[..last], now, reach, time)
   }
 }
