@@ -1,6 +1,6 @@
 // The whole court through one night. Nothing here is left to chance or to the frame rate, so the
 // same actions at the same times always give the same night.
-import ../rules/server { Drift }
+import ../rules/server { Drift, keeps_filings }
 import ./source { Condition, Lie, Source }
 import ./station { Office, Standing, Station, poll_interval }
 
@@ -30,6 +30,16 @@ pub type Night {
   pub readonly titles: List<Text> = [],
   pub readonly log: List<LogEntry> = [],
 }
+  claim @conditions.size == Source.all.size and @stations.size == Office.all.size
+  // Whatever happens in the night, no filing is changed or dropped, and no clock goes back.
+  claim every method { carries_on(old @stations, @stations) }
+
+pub spec fn carries_on(before: [Station], after: [Station]) -> Bool {
+  after.size == before.size and every i, station in before {
+    keeps_filings(station.server.filings, after[i].server.filings)
+      and station.server.clock.reading <= after[i].server.clock.reading
+  }
+}
 
 pub fn Night.new() -> Night {
   var night = Night {
@@ -46,6 +56,15 @@ pub fn Night.standing_of(self, source: Source, office: Office) -> Standing {
 }
 
 pub fn Night.run_to(edit self, time: Int) {
+  claim @now == max(old @now, time)
+
+  // Polls and all, each clock runs at 94.6% to 105.5% of the true speed.
+  claim every i, station in @stations {
+    946_000 * (@now - old @now)
+      <= station.server.clock.reading - (old @stations)[i].server.clock.reading
+      <= 1_055_000 * (@now - old @now)
+  }
+
   while @now < time {
     step = min(time - @now, sample_interval - @now.floor_mod(sample_interval))
     for edit station in @stations { station.server.run_for(step) }
@@ -55,6 +74,14 @@ pub fn Night.run_to(edit self, time: Int) {
 }
 
 pub fn Night.apply(edit self, action: Action) {
+  claim @now == old @now
+
+  // No fault or repair moves a clock, apart from a jump of that very one.
+  claim every i, station in @stations {
+    (action is :jump(office) and Int(office) == i)
+      or station.server.clock.reading == (old @stations)[i].server.clock.reading
+  }
+
   match action {
     :set_lie(source, lie) => @conditions[Int(source)].lie = lie
     :set_lagging(source, is_on) => @conditions[Int(source)].is_lagging = is_on
