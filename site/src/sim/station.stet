@@ -98,8 +98,20 @@ pub fn Station.poll(edit self, conditions: [Condition]) {
     }),
   }
 
-  prove if @is_unplugged { @last_poll.heard().is_empty() }
   @server.hear(@last_poll.heard(), @last_poll.asked)
+
+  // If it's synchronized, the start of its range is one time that a majority votes for.
+  prove if @server.clock.is_synchronized() {
+    2 * votes_among(@last_poll.replies, @server.clock.possible().earliest) > @last_poll.asked
+  }
+
+  // Only the sources that answer can vote.
+  prove every time: Int {
+    votes_among(@last_poll.replies, time)
+      <= if @is_unplugged { 0 } else { conditions.count(it => it.answers()) }
+  } by {
+    if not @is_unplugged { only_answers_vote(conditions, @last_poll.replies, now, time) }
+  }
 
   spec range = @server.clock.possible()
   prove every reach: Int {
@@ -156,5 +168,17 @@ proof fn honest_sources_decide(
   if replies.size > 0 {
     last = replies.size - 1
     honest_sources_decide(conditions[..last], replies[..last], now, reach, time)
+  }
+}
+
+proof fn only_answers_vote(conditions: [Condition], replies: [Span?], now: Int, time: Int) {
+  require replies.size == conditions.size
+  require every i, reply in replies { conditions[i].could_give(reply, now) }
+
+  claim votes_among(replies, time) <= conditions.count(it => it.answers())
+
+  if replies.size > 0 {
+    last = replies.size - 1
+    only_answers_vote(conditions[..last], replies[..last], now, time)
   }
 }
