@@ -74,7 +74,7 @@ pub spec fn keeps_filings(before: [Filing], after: [Filing]) -> Bool {
 
 pub fn Server.new(now: Int, offset: BootOffset, drift: Drift) -> Server {
   claim not result.is_misled
-  claim result.clock.possible() == Span(now + offset - 1000, now + offset + 1000)
+  claim result.now == now and result.clock.bounds.width() == 2000 * 1_000_000
 
   Server { now, clock: ServerClock(now + offset, boot_error), drift }
 }

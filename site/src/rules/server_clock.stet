@@ -37,11 +37,12 @@ pub type ServerClock {
 // A clock that shows `time`, and is known to be within `error` of the truth, both in milliseconds.
 pub fn ServerClock.new(time: Int, error: Size) -> ServerClock {
   claim result.stamp() == time and not result.is_synchronized()
-  claim result.possible() == Span(time - error, time + error)
+  claim result.bounds.earliest == (time - error) * 1_000_000
+  claim result.bounds.latest == (time + error) * 1_000_000
 
   ServerClock {
     reading: time * nanos_per_milli,
-    bounds: in_nanos(Span(time - error, time + error)),
+    bounds: Span((time - error) * nanos_per_milli, (time + error) * nanos_per_milli),
   }
 }
 

@@ -31,6 +31,11 @@ pub type Night {
   pub readonly log: List<LogEntry> = [],
 }
   claim @conditions.size == Source.all.size and @stations.size == Office.all.size
+  claim every i, station in @stations { Int(station.office) == i and station.server.now == @now }
+  // Every server has polled in the last four seconds, and since the last change to any source.
+  claim every station in @stations {
+    0 <= @now - station.last_poll.at <= @now.floor_mod(4000) and station.is_up_to_date(@conditions)
+  }
   // Whatever happens in the night, no filing is changed or dropped, and no clock goes back.
   claim every method { carries_on(old @stations, @stations) }
 
@@ -47,7 +52,7 @@ pub fn Night.new() -> Night {
     stations: Office.all.map(office => Station(office, night_start)),
   }
 
-  night.do_what_is_due()
+  do_what_is_due(edit night.stations, night.conditions, night.now, edit night.log)
   night
 }
 
@@ -66,10 +71,17 @@ pub fn Night.run_to(edit self, time: Int) {
   }
 
   while @now < time {
+    invariant every station in @stations { station.is_up_to_date(@conditions) }
+    invariant every station in @stations {
+      0 <= @now - station.last_poll.at <= @now.floor_mod(4000)
+    }
+
     step = min(time - @now, sample_interval - @now.floor_mod(sample_interval))
     for edit station in @stations { station.server.run_for(step) }
+    prove every station in @stations { station.is_up_to_date(@conditions) }
+    prove (@now + step) % 4000 == 0 or (@now + step).floor_mod(4000) == @now.floor_mod(4000) + step
     @now += step
-    @do_what_is_due()
+    do_what_is_due(edit @stations, @conditions, @now, edit @log)
   }
 }
 
@@ -97,30 +109,47 @@ pub fn Night.apply(edit self, action: Action) {
   }
 
   if action is :file(_, _) { return }
-  @record(:did(action))
+  @log.push(LogEntry { at: @now, event: :did(action) })
 
   // Polling at once lets a fault show its effect even while the night is paused.
-  @poll()
+  poll(edit @stations, @conditions, @now, edit @log)
 }
 
-fn Night.do_what_is_due(edit self) {
-  if @now % poll_interval == 0 { @poll() }
-  if @now % sample_interval == 0 {
-    for edit station in @stations { station.history.push(station.sample()) }
+// This and `poll` take a night's parts, since its claims don't hold until they've run.
+fn do_what_is_due(
+  edit stations: List<Station>,
+  conditions: [Condition],
+  now: Int,
+  edit log: List<LogEntry>,
+) {
+  claim every i, station in stations {
+    if now % poll_interval == 0 or (old stations)[i].is_up_to_date(conditions) {
+      station.is_up_to_date(conditions)
+    }
+  }
+
+  claim every i, station in stations {
+    station.last_poll.at
+      == if now % poll_interval == 0 { station.server.now } else { (old stations)[i].last_poll.at }
+  }
+
+  if now % poll_interval == 0 { poll(edit stations, conditions, now, edit log) }
+  if now % sample_interval == 0 {
+    for edit station in stations { station.history.push(station.sample()) }
   }
 }
 
-fn Night.poll(edit self) {
+fn poll(edit stations: List<Station>, conditions: [Condition], now: Int, edit log: List<LogEntry>) {
   var lost = List<Office>(), found = List<Office>()
-  for edit station in @stations {
+  for edit station in stations {
     was_synchronized = station.server.clock.is_synchronized()
-    station.poll(@conditions)
+    station.poll(conditions)
     if station.server.clock.is_synchronized() == was_synchronized { continue }
     if was_synchronized { lost.push(station.office) } else { found.push(station.office) }
   }
 
-  if not lost.is_empty() { @record(:lost_majority(lost)) }
-  if not found.is_empty() { @record(:found_majority(found)) }
+  if not lost.is_empty() { log.push(LogEntry { at: now, event: :lost_majority(lost) }) }
+  if not found.is_empty() {
+    log.push(LogEntry { at: now, event: :found_majority(found) })
+  }
 }
-
-fn Night.record(edit self, event: Event) { @log.push(LogEntry { at: @now, event }) }

@@ -38,7 +38,8 @@ pub spec fn Condition.reach(self) -> Int {
 // Whether a source in this condition could give this reply at this time.
 pub spec fn Condition.could_give(self, reply: Span?, now: Int) -> Bool {
   range = reply else return not @answers()
-  @answers() and range.has(now + @lie) and range.is_within(@reach(), now + @lie)
+  claimed = now + @lie
+  @answers() and range.earliest <= claimed <= range.latest and range.is_within(@reach(), claimed)
 }
 
 pub spec fn count_in_use(conditions: [Condition]) -> Int {

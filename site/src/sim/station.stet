@@ -21,6 +21,10 @@ pub fn Poll.heard(self) -> List<Span> {
   @replies.filter_map(reply => reply)
 }
 
+pub spec fn Poll.has_majority(self) -> Bool {
+  any time: Int { 2 * votes_among(@replies, time) > @asked }
+}
+
 pub spec fn votes_among(replies: [Span?], time: Int) -> Int {
   replies.count(reply => reply is some(range) and range.has(time))
 }
@@ -58,7 +62,7 @@ pub fn Station.poll(edit self, conditions: [Condition]) {
   require conditions.size == Source.all.size
 
   // It hears what each source says now, or nothing if it's unplugged.
-  claim @last_poll.at == @server.now and @has_replies_from(conditions)
+  claim @last_poll.at == @server.now and @is_up_to_date(conditions)
 
   // It's synchronized exactly when more than half of the sources in use agree.
   claim @server.clock.is_synchronized() == (any time: Int {
@@ -122,6 +126,24 @@ pub fn Station.poll(edit self, conditions: [Condition]) {
     honest_sources_decide(conditions, @last_poll.replies, now, reach, range.earliest)
     honest_sources_decide(conditions, @last_poll.replies, now, reach, range.latest)
   }
+}
+
+// What a poll under these conditions leaves true of it, for as long as they last.
+pub spec fn Station.is_up_to_date(self, conditions: [Condition]) -> Bool {
+  @has_replies_from(conditions)
+    and @server.clock.is_synchronized() == @last_poll.has_majority()
+    and every reach: Int {
+      if not @is_unplugged and are_mostly_honest(conditions, reach) { @is_guided_within(reach) }
+    }
+}
+
+// Since a poll that left its range within `reach` of the true time, the crystal's drift and
+// tolerance have moved each end by at most 10 ms a second.
+pub spec fn Station.is_guided_within(self, reach: Int) -> Bool {
+  nanos = reach * 1_000_000 + (@server.now - @last_poll.at) * 10_000
+  @server.clock.is_synchronized()
+    and not @server.is_misled
+    and @server.clock.bounds.is_within(nanos, @server.now * 1_000_000)
 }
 
 // Its last poll asked just the sources in use, and has a reply from each that fits its condition.
