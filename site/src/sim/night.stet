@@ -1,7 +1,7 @@
 // The whole court through one night. Nothing here is left to chance or to the frame rate, so the
 // same actions at the same times always give the same night.
-import ../rules/server { Drift, keeps_filings }
-import ./source { Condition, Lie, Source }
+import ../rules/server { Drift, Filing, keeps_filings }
+import ./source { Condition, Lie, Source, are_mostly_honest }
 import ./station { Office, Standing, Station, poll_interval }
 
 pub const night_start = -240_000
@@ -94,6 +94,29 @@ pub fn Night.apply(edit self, action: Action) {
       or station.server.clock.reading == (old @stations)[i].server.clock.reading
   }
 
+  // A filing is stamped once, by the server that it's sent to, with what that server knows then.
+  claim every i, station in @stations {
+    station.server.filings.size - (old @stations)[i].server.filings.size
+      == if action is :file(office, _) and Int(office) == i { 1 } else { 0 }
+  }
+
+  claim if action is :file(office, _) {
+    server = @stations[Int(office)].server
+    server.filings.last() is some(filing)
+      and filing.arrived == @now
+      and filing.stamp == server.clock.stamp()
+      and filing.possible == server.clock.possible()
+  }
+
+  // While most sources in use answer honestly, a server that's plugged in miscalls nobody, whatever
+  // happened earlier. It leaves a filing in doubt only within 1.34 s of midnight, or 0.44 s if that
+  // majority isn't lagging.
+  claim if action is :file(office, _) and not @stations[Int(office)].is_unplugged {
+    @stations[Int(office)].server.filings.last() is some(filing)
+      and (if are_mostly_honest(@conditions, 1300) { is_called_well(filing, 1340) })
+      and (if are_mostly_honest(@conditions, 400) { is_called_well(filing, 440) })
+  }
+
   match action {
     :set_lie(source, lie) => @conditions[Int(source)].lie = lie
     :set_lagging(source, is_on) => @conditions[Int(source)].is_lagging = is_on
@@ -113,6 +136,12 @@ pub fn Night.apply(edit self, action: Action) {
 
   // Polling at once lets a fault show its effect even while the night is paused.
   poll(edit @stations, @conditions, @now, edit @log)
+}
+
+// It isn't miscalled, and is uncertain only if it came within `doubt` milliseconds of midnight.
+pub spec fn is_called_well(filing: Filing, doubt: Int) -> Bool {
+  filing.is_called_fairly()
+    and if filing.verdict() == :uncertain { -doubt < filing.arrived <= doubt }
 }
 
 // This and `poll` take a night's parts, since its claims don't hold until they've run.

@@ -1,3 +1,5 @@
+import ../rules/verdict { Verdict }
+
 fn night_after(actions: [Action]) -> Night {
   var night = Night()
   for action in actions { night.apply(action) }
@@ -42,6 +44,15 @@ test "one liar among four silent sources isn't believed" {
   night.apply(:set_lie(:gps, 1200))
   expect standings(night) == [:unconfirmed, :silent, :silent, :silent, :silent]
   expect night.stations.all(station => station.server.clock.possible().has(night.now))
+}
+
+test "two liars can't leave a filing in doubt half a second from midnight" {
+  (arrival, verdict) = each((-441, Verdict.on_time), (441, Verdict.late))
+  lie = each(-1500, -400, -200, 200, 400, 1500)
+  var night = night_after([:set_lie(:gps, lie), :set_lie(:lab, lie)])
+  night.run_to(arrival)
+  for office in Office.all { night.apply(:file(office, "Roe v. Doe")) }
+  expect night.stations.all(station => station.server.filings[0].verdict() == verdict)
 }
 
 test "a lagging source still agrees, with a range that's wider by the round trip" {
