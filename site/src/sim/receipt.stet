@@ -5,10 +5,29 @@ import ./station { Office }
 
 pub data Receipt { title: Text, office: Office, filing: Filing }
 
-pub fn Receipt.is_wrong(self) -> Bool { @filing.verdict().is_wrong_for(@filing.arrived) }
+pub fn Receipt.is_wrong(self) -> Bool {
+  claim result == not @filing.is_called_fairly()
+
+  @filing.verdict().is_wrong_for(@filing.arrived)
+}
 
 // They're in the order that they truly arrived.
 pub fn receipts_of(night: Night) -> List<Receipt> {
+  // Each is a filing just as its server stamped it, and no filing is left out.
+  claim every receipt in result {
+    night.stations[Int(receipt.office)].server.filings.has(receipt.filing)
+  }
+
+  claim every station in night.stations {
+    every filing in station.server.filings {
+      any receipt in result {
+        receipt.office == station.office and receipt.filing == filing
+      }
+    }
+  }
+
+  claim result.size == night.stations.sum(station => station.server.filings.size)
+
   var receipts = List<Receipt>()
   for station in night.stations {
     for filing in station.server.filings {

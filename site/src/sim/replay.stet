@@ -1,7 +1,7 @@
 // A night that can be wound back. Going back runs it again from its start, so no clock is ever
 // turned back.
 import ./drill { Cue, Drill }
-import ./night { Action, Night, night_end, night_start }
+import ./night { Action, Night, carries_on, night_end, night_start }
 
 pub type Replay {
   pub readonly drill: Drill,
@@ -9,6 +9,11 @@ pub type Replay {
   pub readonly moves: List<Cue> = [],
   pub readonly night: Night,
 }
+  claim night_start <= @night.now <= night_end
+  // Only winding back can undo a filing or show a clock at an earlier time.
+  claim every method {
+    @night.now < old @night.now or carries_on(old @night.stations, @night.stations)
+  }
 
 pub fn Replay.new(drill: Drill, time: Int) -> Replay {
   var replay = Replay { drill, night: Night() }
@@ -17,6 +22,9 @@ pub fn Replay.new(drill: Drill, time: Int) -> Replay {
 }
 
 pub fn Replay.seek(edit self, time: Int) {
+  claim @night.now == time.clamp(night_start, night_end)
+  claim @moves == old @moves and @drill == old @drill
+
   goal = time.clamp(night_start, night_end)
   var first_due = @night.now + 1
   if goal < @night.now {
@@ -36,6 +44,8 @@ pub fn Replay.seek(edit self, time: Int) {
 
 // Acting after a rewind starts a new future, without the moves that had been made in the old one.
 pub fn Replay.act(edit self, action: Action) {
+  claim @night.now == old @night.now
+
   now = @night.now
   @moves.retain(move => move.at <= now)
   @moves.push(Cue { at: now, action })
