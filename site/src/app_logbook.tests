@@ -1,5 +1,5 @@
 import test_tabs { css }
-import ./helpers { open_drill, true_time }
+import ./helpers { go_to, open_drill, true_time }
 
 with test_tabs
 
@@ -27,6 +27,19 @@ test "a drag is logged once, where it ended" {
   for size in ["-50", "-100", "-150"] { tab.type("Size of lie: Roof GPS", size) }
   expect tab.texts(css("#log span"))[..2]
     == ["Roof GPS lies by −0.150 s.", "Public pool lies by +1.200 s."]
+}
+
+test "only drags of the same slider, within three seconds, are logged as one" {
+  tab = open_drill("Calm night")
+  for drift in ["2", "1"] { tab.type("Drift: Civil", drift) }
+  tab.type("Drift: Appeals", "-2")
+  go_to(tab, -176_900)
+  tab.type("Drift: Appeals", "-3")
+  expect tab.texts(css("#log span"))[..3] == [
+    "Appeals now drifts by −3 ms/s.",
+    "Appeals now drifts by −2 ms/s.",
+    "Civil now drifts by +1 ms/s.",
+  ]
 }
 
 test "moves that were wound back are listed until a new one replaces them" {

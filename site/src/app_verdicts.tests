@@ -40,6 +40,18 @@ test "a conspiracy miscalls four filings, until it's wound back and broken up" {
   expect tab.has_text(css("#outcome"), "Had you done nothing: 1 too close to call and 4 miscalled.")
 }
 
+test "a repair in the middle of the rush mends the verdicts after it, and revises none" {
+  tab = open_drill("Conspiracy")
+  go_to(tab, -500)
+  expect tally(tab) == "8 1 2 2"
+  tab.click("Remove: Public pool")
+  tab.click("Remove: National lab")
+  go_to(tab, 20_000)
+  expect tally(tab) == "9 3 7 2"
+  expect tab.count("Reyes v. Bright Dairy: Late, miscalled") == 1
+  expect tab.count("State v. Okafor: On time") == 1
+}
+
 test "a receipt gives a filing's times, and draws them" {
   tab = open_drill("Blackout")
   go_to(tab, 0)

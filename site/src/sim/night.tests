@@ -83,3 +83,24 @@ test "whatever is done, no clock goes back, and only a lie can mislead one" (
     }
   }
 }
+
+test "the sources shown as agreeing are those that vote for the best range" (
+  actions: List<Action>,
+) {
+  var night = Night()
+  for action in actions {
+    night.apply(action)
+    station = night.stations[0]
+    found = station.server.clock.agreement else {
+      expect standings(night).all(standing => standing is :unconfirmed | :silent | :removed)
+      continue
+    }
+
+    expect standings(night).count(standing => standing == :agrees) == found.votes
+    for i, reply in station.last_poll.replies {
+      range = reply else continue
+      is_apart = range.latest < found.best.earliest or found.best.latest < range.earliest
+      expect standings(night)[i] == if is_apart { Standing.rejected } else { Standing.agrees }
+    }
+  }
+}

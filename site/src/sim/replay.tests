@@ -56,3 +56,52 @@ test "a rewind runs the very same night again" (drill: Drill, steps: [(u16, Acti
   replay.seek(before.now)
   expect replay.night == before
 }
+
+// The jumps are in units of 0.4 s, so they often land on a poll, a drill's filing or another move.
+type Step = act(Action) | play(u8) | wind_back(u8) | nudge(i8)
+type Steps = List<Step> where it.size <= 12
+
+// Runs a night from its start in one go. The drill's cues come before moves at the same time.
+fn plain_night(drill: Drill, moves: [Cue], until: Int) -> Night {
+  var night = Night(), left = drill.cues() + moves
+  while left.map(cue => cue.at).min() is some(next) and next <= until {
+    night.run_to(next)
+    for cue in left {
+      if cue.at == next { night.apply(cue.action) }
+    }
+
+    left.retain(cue => cue.at != next)
+  }
+
+  night.run_to(until)
+  night
+}
+
+test "however it's played and wound back, a night is the one that its moves make" (
+  drill: Drill,
+  start: u8,
+  steps: Steps,
+) {
+  var now = -240_000 + Int(start) * 1000, moves = List<Cue>()
+  var replay = Replay(drill, now)
+  for step in steps {
+    match step {
+      :act(action) => moves = moves.filter(move => move.at <= now) + [Cue { at: now, action }]
+      :play(units) => now += Int(units) * 400
+      :wind_back(units) => now -= Int(units) * 400
+      :nudge(millis) => now += millis
+    }
+
+    if step is :act(action) { replay.act(action) } else { replay.seek(now) }
+    now = now.clamp(-240_000, 20_000)
+    expect replay.moves == moves and replay.night == plain_night(drill, moves, now)
+  }
+}
+
+test "a move at the night's first or last instant is played once" {
+  time = each(night_start, night_end)
+  var replay = Replay(:calm, time)
+  replay.act(:file(:civil, "Roe v. Doe"))
+  for goal in [night_end, night_start, night_start, night_end, night_end + 1] { replay.seek(goal) }
+  expect replay.night.titles.count(title => title == "Roe v. Doe") == 1
+}
