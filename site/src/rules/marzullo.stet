@@ -52,6 +52,8 @@ pub fn find_agreement(replies: [Span], asked: Size) -> Agreement? {
   for index, start in starts {
     invariant 0 <= closed <= index
     invariant index == 0 or closed <= ended_before(replies, starts[index - 1])
+
+    // What has been found so far really has its votes.
     invariant if agreement is some(found) { is_backed(found, replies, asked) }
     invariant every time: Int {
       if started_by(replies, time) <= index and votes_for(replies, time) >= needed {

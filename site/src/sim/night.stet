@@ -79,7 +79,6 @@ pub fn Night.run_to(edit self, time: Int) {
     step = min(time - @now, sample_interval - @now.floor_mod(sample_interval))
     for edit station in @stations { station.server.run_for(step) }
     prove every station in @stations { station.is_up_to_date(@conditions) }
-    prove (@now + step) % 4000 == 0 or (@now + step).floor_mod(4000) == @now.floor_mod(4000) + step
     @now += step
     do_what_is_due(edit @stations, @conditions, @now, edit @log)
   }

@@ -113,8 +113,6 @@ pub fn Station.poll(edit self, conditions: [Condition]) {
   prove every time: Int {
     votes_among(@last_poll.replies, time)
       <= if @is_unplugged { 0 } else { conditions.count(it => it.answers()) }
-  } by {
-    if not @is_unplugged { only_answers_vote(conditions, @last_poll.replies, now, time) }
   }
 
   spec range = @server.clock.possible()
@@ -190,17 +188,5 @@ proof fn honest_sources_decide(
   if replies.size > 0 {
     last = replies.size - 1
     honest_sources_decide(conditions[..last], replies[..last], now, reach, time)
-  }
-}
-
-proof fn only_answers_vote(conditions: [Condition], replies: [Span?], now: Int, time: Int) {
-  require replies.size == conditions.size
-  require every i, reply in replies { conditions[i].could_give(reply, now) }
-
-  claim votes_among(replies, time) <= conditions.count(it => it.answers())
-
-  if replies.size > 0 {
-    last = replies.size - 1
-    only_answers_vote(conditions[..last], replies[..last], now, time)
   }
 }
