@@ -27,26 +27,45 @@ These are proved, for every input:
 
 - **A server's stamps never run backward.** No filing has an earlier stamp than one that the same
   server took before it.
+- **A filing keeps the stamp and the range that its server had when it arrived,** so a verdict is
+  never revised. Only winding the night back or starting it over undoes a filing. The receipts are
+  those filings, with none left out or changed.
 - **Marzullo's algorithm finds a range with the most votes,** and the clock aims at a time that has
   that many.
-- **Corrections are gentle.** Hearing from the sources never moves a clock. It runs within 5% of its
-  crystal's speed, and its correction shrinks without overshooting. The Jump fault is no correction,
-  and only goes forward.
-- **A poll leaves a server synchronized exactly when more than half of its sources agree.**
-  Otherwise it marks the server unsynchronized, and changes nothing else about its clock. The
-  uncertainty grows whenever time passes, and only a poll with a majority resets it.
+- **Corrections are gentle.** No poll, fault or repair moves a clock, apart from the Jump fault,
+  which only goes forward. A clock runs within 5% of its crystal's speed, and between polls its
+  correction shrinks without overshooting.
+- **A server is synchronized exactly when more than half of the sources in use agreed at its last
+  poll,** where a silent source counts against them. That poll was less than 4 seconds ago, and no
+  source's condition has changed since. A poll with no majority marks the server unsynchronized,
+  and changes nothing else about its clock.
+- **A range is no wider than it has to be.** A poll with a majority sets it to run from the first to
+  the last time that a majority allows. Each end then spreads by 5 ms for each second that the
+  crystal counts, and only such a poll narrows it. A filing gets that range, rounded outward to
+  milliseconds.
 - **A filing is called late exactly when all of its possible times are after midnight,** and on time
   exactly when none is.
-- **Nobody is miscalled unless their server was misled,** which means that it once synchronized
-  while no majority of replies held the true time. A poll can't mislead it while more than half of
-  the sources in use answer honestly, however much they lag and whatever the others say.
+- **Nobody is miscalled unless their server was misled when they filed,** which means that no
+  majority of replies held the true time when it last synchronized.
+- **An honest majority puts a server right, and keeps it sure.** While more than half of the sources
+  in use answer honestly, a server that's plugged in is synchronized and miscalls no new filing,
+  whatever the others say and whatever happened earlier. It calls a filing uncertain only within
+  1.34 s of midnight, or 0.44 s if the honest sources that don't lag are a majority by themselves.
+
+The proofs stop at sim/, so none covers console.stet or what the views draw. They're about calls
+that return: overflows and indexes that aren't proved safe are checked at run time, and would panic.
 
 These are only tested:
 
 - That the best range is the whole overlap, and the earlier one in a tie. The sweep is compared with
   counting the votes at every time.
-- Which sources are shown as rejected, and how fast the uncertainty grows.
-- That the night polls on time and applies each fault, and that a rewind replays it exactly.
+- How soon a correction is finished, each source's own margin, and which sources are shown as
+  rejected.
+- That each fault changes the source or the server that it names, and that a drill's faults and
+  filings come when they're due.
+- That a rewind replays the night exactly. Generated moves and rewinds are compared with running
+  the night from its start in one go.
+- The receipts' order and titles.
 - All that the page shows and does: its figures, tallies, bars, charts, docket, logbook and controls.
 
 ## Where the brief was silent
@@ -58,8 +77,9 @@ These are only tested:
   every time a majority allows. One small lie can pull the first off the true time, which could have
   a timely filing called late.
 - The range decides a verdict, and not the stamp, which can be outside it during a correction.
-- A false majority does fool a server. The page marks the verdicts that this makes wrong as
-  miscalled. A verdict is never revised.
+- A false majority does fool a server, until an honest one puts it right. Merely losing the false
+  majority isn't enough. The page marks the verdicts that this makes wrong as miscalled, and a
+  repair doesn't revise them.
 - Servers poll every 4 seconds, and at once after any fault or repair. Drift (up to 4 ms a second)
   and corrections are far larger than in life, so that they show in a few minutes.
 - Winding back runs the night again from its start. Your later moves are played again, until you
