@@ -1,4 +1,5 @@
 import ./receipt { Tally, receipts_of, tally_of }
+import ./source { Source }
 
 // Twelve filings come well before midnight, two within 70 ms of it, and five well after.
 const best_tally = Tally { on_time: 12, uncertain: 2, late: 5, wrong: 0 }
@@ -27,6 +28,16 @@ test "a blackout costs certainty, but wrongs nobody" {
 
 test "a conspiracy has the last second's four timely filings called late" {
   expect outcome(:conspiracy, []) == Tally { on_time: 8, uncertain: 1, late: 10, wrong: 4 }
+}
+
+test "one liar wrongs nobody, even when two other sources have vanished" {
+  moves: List<Action> = [:set_silent(:lab, true), :set_silent(:state, true), :set_lie(:gps, 250)]
+  expect outcome(:calm, moves).wrong == 0
+}
+
+test "one liar wrongs nobody, even when only one other source is left" {
+  removals = [Source.lab, :state, :radio].map(source => Action.set_removed(source, true))
+  expect outcome(:calm, removals + [Action.set_lie(:gps, 250)]).wrong == 0
 }
 
 test "removing two of the three bad sources mends each of those nights" {
