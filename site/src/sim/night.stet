@@ -1,7 +1,7 @@
 // The whole court through one night. Nothing here is left to chance or to the frame rate, so the
 // same actions at the same times always give the same night.
 import ../rules/server { Drift, Filing, keeps_filings }
-import ./source { Condition, Lie, Source, are_mostly_honest }
+import ./source { Condition, Lie, Source, are_mostly_honest, are_mostly_lying }
 import ./station { Office, Standing, Station, poll_interval }
 
 pub const night_start = -240_000
@@ -38,6 +38,10 @@ pub type Night {
   }
   // Whatever happens in the night, no filing is changed or dropped, and no clock goes back.
   claim every method { carries_on(old @stations, @stations) }
+  // It takes a majority of liars to mislead a server, however many of the rest lag or vanish.
+  claim every method {
+    are_mostly_lying(@conditions) or misleads_none(old @stations, @stations)
+  }
 
 pub spec fn carries_on(before: [Station], after: [Station]) -> Bool {
   after.size == before.size and every i, station in before {
@@ -46,7 +50,14 @@ pub spec fn carries_on(before: [Station], after: [Station]) -> Bool {
   }
 }
 
+spec fn misleads_none(before: [Station], after: [Station]) -> Bool {
+  after.size == before.size
+    and every i, station in before { station.server.is_misled or not after[i].server.is_misled }
+}
+
 pub fn Night.new() -> Night {
+  claim every station in result.stations { not station.server.is_misled }
+
   var night = Night {
     conditions: Source.all.map(_ => Condition {}),
     stations: Office.all.map(office => Station(office, night_start)),
@@ -114,6 +125,12 @@ pub fn Night.apply(edit self, action: Action) {
     @stations[Int(office)].server.filings.last() is some(filing)
       and (if are_mostly_honest(@conditions, 1300) { is_called_well(filing, 1340) })
       and (if are_mostly_honest(@conditions, 400) { is_called_well(filing, 440) })
+  }
+
+  // Without a majority of liars, a server that's marked synchronized miscalls nobody.
+  claim if action is :file(office, _) and not are_mostly_lying(@conditions) {
+    @stations[Int(office)].server.filings.last() is some(filing)
+      and if filing.was_synchronized { filing.is_called_fairly() }
   }
 
   match action {

@@ -56,6 +56,15 @@ pub spec fn count_honest(conditions: [Condition], reach: Int) -> Int {
   conditions.count(it => it.is_truthful() and it.reach() <= reach)
 }
 
+// Whether more than half of the sources in use answer with a lie.
+pub spec fn are_mostly_lying(conditions: [Condition]) -> Bool {
+  2 * count_lying(conditions) > count_in_use(conditions)
+}
+
+pub spec fn count_lying(conditions: [Condition]) -> Int {
+  conditions.count(it => it.answers() and it.lie != 0)
+}
+
 // The range that a server works out from this source's answer. `seed` picks the answer's jitter.
 pub fn Source.reply(self, condition: Condition, now: Int, seed: Int) -> Span? {
   claim (result is none) == (condition.is_silent or condition.is_removed)
