@@ -40,13 +40,14 @@ These are proved, for every input:
   source's condition has changed since. A poll with no majority marks the server unsynchronized,
   and changes nothing else about its clock.
 - **A range is no wider than it has to be.** A poll with a majority sets it to run from the first to
-  the last time that a majority allows. Each end then spreads by 5 ms for each second that the
+  the last time that no majority rules out. Each end then spreads by 5 ms for each second that the
   crystal counts, and only such a poll narrows it. A filing gets that range, rounded outward to
   milliseconds.
 - **A filing is called late exactly when all of its possible times are after midnight,** and on time
   exactly when none is.
-- **Nobody is miscalled unless their server was misled when they filed,** which means that no
-  majority of replies held the true time when it last synchronized.
+- **Nobody is miscalled unless their server was misled when they filed, and it takes a majority of
+  liars to mislead one.** That's more than half of the sources in use when it last synchronized,
+  however many of the rest lagged or vanished.
 - **An honest majority puts a server right, and keeps it sure.** While more than half of the sources
   in use answer honestly, a server that's plugged in is synchronized and miscalls no new filing,
   whatever the others say and whatever happened earlier. It calls a filing uncertain only within
@@ -74,8 +75,8 @@ These are only tested:
 - A majority is more than half of the sources that haven't been removed, so a silent one counts
   against it. With one source left, that one is believed.
 - A server steers for the range with the most votes, but judges filings by the wider one that covers
-  every time a majority allows. One small lie can pull the first off the true time, which could have
-  a timely filing called late.
+  every time that no majority rules out. One small lie can pull the first off the true time, which
+  could have a timely filing called late. A silent source rules out nothing.
 - The range decides a verdict, and not the stamp, which can be outside it during a correction.
 - A false majority does fool a server, until an honest one puts it right. Merely losing the false
   majority isn't enough. The page marks the verdicts that this makes wrong as miscalled, and a

@@ -8,8 +8,8 @@ test "the docket lists the newest filing first, and empties on a rewind" {
   go_to(tab, -300)
   expect tab.count(css("#docket .stamp")) == 12
   expect tab.texts(css("#docket .stamp"))[0] == "23:59:58.785"
-  expect tab.texts(css("#docket .times"))[0] == "23:59:57.611 – 23:59:59.960"
-  expect tab.texts(css("#docket .verdict"))[..2] == ["On time", "Uncertain"]
+  expect tab.texts(css("#docket .times"))[0] == "23:59:57.479 – 00:00:00.068"
+  expect tab.texts(css("#docket .verdict"))[3..5] == ["Uncertain", "On time"]
   go_to(tab, -240_000)
   expect tab.is_visible("Nothing has been filed yet.")
 }

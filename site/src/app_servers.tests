@@ -23,11 +23,11 @@ test "in a blackout the servers are marked unsynchronized, and their uncertainty
   expect tab.texts(css(".servers .status")) == List.filled(3, "Synchronized")
   go_to(tab, -212_000)
   expect tab.texts(css(".servers .status")) == List.filled(3, "Unsynchronized")
-  expect tab.texts(css("#server-criminal dd"))[0] == "±0.120 s"
+  expect tab.texts(css("#server-criminal dd"))[0] == "±0.240 s"
 
   // Criminal's crystal counts 99.6 of the next 100 seconds, and each adds 5 ms.
   go_to(tab, -112_000)
-  expect tab.texts(css("#server-criminal dd"))[0] == "±0.618 s"
+  expect tab.texts(css("#server-criminal dd"))[0] == "±0.738 s"
 }
 
 test "a chart starts at its clock's error, and turns amber where the majority was lost" {

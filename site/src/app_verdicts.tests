@@ -55,16 +55,16 @@ test "a repair in the middle of the rush mends the verdicts after it, and revise
 test "a receipt gives a filing's times, and draws them" {
   tab = open_drill("Blackout")
   go_to(tab, 0)
-  tab.click("State v. Okafor: On time")
+  tab.click("State v. Okafor: Uncertain")
 
-  // Criminal's range was -108 to +132 ms when it lost its majority, 211.62 s earlier. Since then
+  // Criminal's range was -240 to +240 ms when it lost its majority, 211.62 s earlier. Since then
   // the two ends have moved by -8.98 and +0.98 ms a second.
   expect tab.texts(css("dialog dd"))
-    == ["23:59:58.785", "23:59:59.620", "23:59:57.611", "23:59:59.960"]
+    == ["23:59:58.785", "23:59:59.620", "23:59:57.479", "00:00:00.068"]
   expect tab.is_visible("Filing 12, taken by Criminal while unsynchronized")
-  expect tab.is_visible("Surely on time: even at its latest, it had 0.040 s to spare.")
-  expect percent_of(tab, "dialog .range", "left") == 4.058
-  expect percent_of(tab, "dialog .range", "width") == 45.173
+  expect tab.is_visible("Too close to call: it was anywhere from 2.521 s early to 0.068 s late.")
+  expect percent_of(tab, "dialog .range", "left") == 1.519
+  expect percent_of(tab, "dialog .range", "width") == 49.789
   expect percent_of(tab, "dialog .arrival", "left") == 42.692
 }
 
@@ -101,6 +101,6 @@ test "each lane has its verdict's color, and a distant filing gives its least la
   tab = open_drill("Blackout")
   go_to(tab, 20_000)
   expect ["on_time", "uncertain", "late"].map(name => tab.count(css(".filing .called-{name}")))
-    == [9, 7, 3]
+    == [8, 8, 3]
   expect tab.texts(css("#verdicts .after")) == ["7 s over →"]
 }

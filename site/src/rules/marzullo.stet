@@ -7,13 +7,18 @@ pub data Agreement {
   // The range on which the most sources agree. A server steers toward it.
   best: Span,
   votes: Int,
-  // From the first to the last time that any majority votes for. Filings are judged by this and not
+  // From the first to the last time that no majority rules out. Filings are judged by this and not
   // by `best`, since one liar who overlaps the edge of the honest replies can pull `best` off the
   // true time.
   possible: Span,
 }
 
 pub fn votes_for(replies: [Span], time: Int) -> Int { replies.count(reply => reply.has(time)) }
+
+// Whether more than half of those asked reply that it isn't this time. A silent source doesn't.
+pub spec fn is_ruled_out(replies: [Span], asked: Int, time: Int) -> Bool {
+  2 * (replies.size - votes_for(replies, time)) > asked
+}
 
 // The fewest sources that are more than half of those asked.
 pub fn majority_of(asked: Size) -> Int {
@@ -26,21 +31,29 @@ pub fn majority_of(asked: Size) -> Int {
 // that a liar can't become a majority just because the others have vanished. Of two ranges that tie
 // for the most votes, the earlier is the best.
 pub fn find_agreement(replies: [Span], asked: Size) -> Agreement? {
+  require replies.size <= asked
+
   claim if result is none {
     every time: Int { 2 * votes_for(replies, time) <= asked }
   }
 
-  claim if result is some(found) { is_backed(found, replies, asked) }
+  claim if result is some(found) { 2 * found.votes > asked and is_backed(found, replies, asked) }
   claim if result is some(found) {
     every time: Int { votes_for(replies, time) <= found.votes }
   }
 
   // Whatever the true time is, a lying minority can't push it out of the possible range.
-  claim every time: Int {
-    if 2 * votes_for(replies, time) > asked { result is some(found) and found.possible.has(time) }
+  claim if result is some(found) {
+    every time: Int {
+      is_ruled_out(replies, asked, time) or found.possible.has(time)
+    }
   }
 
-  needed = majority_of(asked)
+  majority = majority_of(asked)
+  if replies.size < majority { return none }
+
+  // A time with this many votes has less than a majority against it.
+  needed = replies.size - majority + 1
   starts = sorted_starts(replies)
   ends = sorted_ends(replies)
   prove every time: Int {
@@ -77,7 +90,7 @@ pub fn find_agreement(replies: [Span], asked: Size) -> Agreement? {
     votes = index + 1 - closed
     if votes < needed { continue }
 
-    // The majority lasts until all but `needed - 1` of the ranges so far have ended.
+    // Times stay possible until all but `needed - 1` of the ranges so far have ended.
     here = Agreement {
       best: Span(start, ends[closed]),
       votes,
@@ -87,7 +100,7 @@ pub fn find_agreement(replies: [Span], asked: Size) -> Agreement? {
     agreement = if agreement is some(earlier) { earlier.joined_with(here) } else { here }
   }
 
-  agreement
+  if (try agreement).votes >= majority { agreement } else { none }
 }
 
 fn Agreement.joined_with(self, later: Agreement) -> Agreement {
@@ -95,13 +108,12 @@ fn Agreement.joined_with(self, later: Agreement) -> Agreement {
   Agreement { ..winner, possible: Span(@possible.earliest, later.possible.latest) }
 }
 
-// The best range has all the votes that it says, and each end of the possible range has a majority,
-// so that it's no wider than it has to be.
+// The best range has all the votes that it says, and neither end of the possible range is ruled
+// out, so that it's no wider than it has to be.
 pub spec fn is_backed(found: Agreement, replies: [Span], asked: Int) -> Bool {
-  2 * found.votes > asked
-    and (every time: Int {
-      if found.best.has(time) { votes_for(replies, time) >= found.votes }
-    })
-    and 2 * votes_for(replies, found.possible.earliest) > asked
-    and 2 * votes_for(replies, found.possible.latest) > asked
+  (every time: Int {
+    if found.best.has(time) { votes_for(replies, time) >= found.votes }
+  })
+    and not is_ruled_out(replies, asked, found.possible.earliest)
+    and not is_ruled_out(replies, asked, found.possible.latest)
 }

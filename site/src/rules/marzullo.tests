@@ -13,6 +13,11 @@ test "a small lie pulls the best range off the truth, but not the possible range
     == Agreement { best: Span(8, 10), votes: 3, possible: Span(-10, 10) }
 }
 
+test "a silent source rules out no time" {
+  expect find_agreement([Span(-10, 10), Span(-10, 10), Span(8, 28)], 5)
+    == Agreement { best: Span(8, 10), votes: 3, possible: Span(-10, 28) }
+}
+
 test "in a tie the earlier range is best, and both stay possible" {
   expect find_agreement([Span(20, 25), Span(0, 30), Span(2, 5)], 3)
     == Agreement { best: Span(2, 5), votes: 2, possible: Span(2, 25) }
@@ -38,10 +43,12 @@ test "the sweep matches counting the votes at every time" (
   asked = replies.size + silent / 4
   votes = List.filled_by(13, time => pairs.count(((a, b)) => a <= time <= b or b <= time <= a))
   found = find_agreement(replies, asked)
-  expect found?.possible.earliest == votes.find_where(count => 2 * count > asked)
-  expect found?.possible.latest == votes.find_last_where(count => 2 * count > asked)
+  expect (found is not none) == votes.any(count => 2 * count > asked)
 
   if found is some(agreement) {
+    against = votes.map(count => replies.size - count)
+    expect agreement.possible.earliest == against.find_where(count => 2 * count <= asked)
+    expect agreement.possible.latest == against.find_last_where(count => 2 * count <= asked)
     expect agreement.votes == votes.max()
     expect agreement.best.earliest == votes.find_where(count => count == agreement.votes)
     voters = replies.filter(reply => reply.has(agreement.best.earliest))

@@ -1,6 +1,6 @@
 // A court server, as the simulation sees it: its clock, the true time that the clock can't see, and
 // the filings that it has stamped.
-import ./marzullo { majority_of, votes_for }
+import ./marzullo { is_ruled_out, majority_of, votes_for }
 import ./server_clock { ServerClock, is_wider }
 import ./span { Span }
 import ./verdict { Verdict, judge }
@@ -41,7 +41,7 @@ pub type Server {
   pub readonly clock: ServerClock,
   pub drift: Drift,
   pub readonly filings: List<Filing> = [],
-  // Whether, the last time that it synchronized, no majority of its sources was telling the truth.
+  // Whether, the last time that it synchronized, a majority of its sources ruled out the true time.
   pub readonly is_misled: Bool = false,
 }
   // Its stamps never run backward.
@@ -91,12 +91,14 @@ pub fn Server.run_for(edit self, millis: Size) {
 }
 
 pub fn Server.hear(edit self, replies: [Span], asked: Size) {
-  spec is_truthful = 2 * votes_for(replies, old @now) > asked
-  claim @is_misled == if @clock.is_synchronized() { not is_truthful } else { old @is_misled }
+  spec is_deceived = is_ruled_out(replies, asked, old @now)
+  claim @is_misled == if @clock.is_synchronized() { is_deceived } else { old @is_misled }
   claim @clock == (old @clock).after_hearing(replies, asked)
 
   @clock.hear(replies, asked)
-  if @clock.is_synchronized() { @is_misled = votes_for(replies, @now) < majority_of(asked) }
+  if @clock.is_synchronized() {
+    @is_misled = replies.size - votes_for(replies, @now) >= majority_of(asked)
+  }
 }
 
 pub fn Server.jump_ahead(edit self, millis: Size) {

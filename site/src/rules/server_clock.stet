@@ -1,7 +1,7 @@
 // A server's clock. It never sees the true time, but only its crystal's count and what the sources
 // reply. It counts in nanoseconds, where every change of speed is exact, so its state doesn't
 // depend on how time is cut into ticks.
-import ./marzullo { Agreement, find_agreement, votes_for }
+import ./marzullo { Agreement, find_agreement, is_ruled_out, votes_for }
 import ./span { Span }
 
 pub const nanos_per_milli = 1_000_000
@@ -92,14 +92,14 @@ pub fn ServerClock.hear(edit self, replies: [Span], asked: Size) {
     }
   }
 
-  claim every time: Int {
-    if 2 * votes_for(replies, time) > asked { @allows(time) }
+  // Its bounds hold every time that no majority rules out, and are no wider than that takes.
+  claim if @is_synchronized() {
+    every time: Int { is_ruled_out(replies, asked, time) or @allows(time) }
   }
 
-  // The bounds are no wider than that takes, since a majority votes for each of their ends.
   claim if @is_synchronized() {
-    2 * votes_for(replies, @possible().earliest) > asked
-      and 2 * votes_for(replies, @possible().latest) > asked
+    not is_ruled_out(replies, asked, @possible().earliest)
+      and not is_ruled_out(replies, asked, @possible().latest)
   }
 
   @agreement = find_agreement(replies, asked)

@@ -83,6 +83,7 @@ pub fn Night.run_to(edit self, time: Int) {
 
   while @now < time {
     invariant every station in @stations { station.is_up_to_date(@conditions) }
+    invariant are_mostly_lying(@conditions) or misleads_none(old @stations, @stations)
     invariant every station in @stations {
       0 <= @now - station.last_poll.at <= @now.floor_mod(4000)
     }
@@ -177,6 +178,8 @@ fn do_what_is_due(
     station.last_poll.at
       == if now % poll_interval == 0 { station.server.now } else { (old stations)[i].last_poll.at }
   }
+
+  claim are_mostly_lying(conditions) or misleads_none(old stations, stations)
 
   if now % poll_interval == 0 { poll(edit stations, conditions, now, edit log) }
   if now % sample_interval == 0 {

@@ -2,7 +2,9 @@
 import ../rules/marzullo { votes_for }
 import ../rules/server { BootOffset, Drift, Server }
 import ../rules/span { Span }
-import ./source { Condition, Source, are_mostly_honest, count_honest, count_in_use }
+import ./source {
+  Condition, Source, are_mostly_honest, are_mostly_lying, count_honest, count_in_use, count_lying,
+}
 
 pub const poll_interval = 4000
 
@@ -17,6 +19,9 @@ pub data Poll { at: Int, asked: Int, replies: List<Span?> }
 
 pub fn Poll.heard(self) -> List<Span> {
   claim every time: Int { votes_for(result, time) == votes_among(@replies, time) }
+  claim every time: Int {
+    result.size - votes_for(result, time) == votes_against(@replies, time)
+  }
 
   @replies.filter_map(reply => reply)
 }
@@ -27,6 +32,10 @@ pub spec fn Poll.has_majority(self) -> Bool {
 
 pub spec fn votes_among(replies: [Span?], time: Int) -> Int {
   replies.count(reply => reply is some(range) and range.has(time))
+}
+
+pub spec fn votes_against(replies: [Span?], time: Int) -> Int {
+  replies.count(reply => reply is some(range) and not range.has(time))
 }
 
 // How a clock stood at some time, with its error and its possible range counted from the true time.
@@ -88,6 +97,7 @@ pub fn Station.poll(edit self, conditions: [Condition]) {
     }
   }
 
+  claim if @server.clock.is_synchronized() and @server.is_misled { are_mostly_lying(conditions) }
   claim if not @server.clock.is_synchronized() { @server.is_misled == old @server.is_misled }
 
   now = @server.now
@@ -104,9 +114,11 @@ pub fn Station.poll(edit self, conditions: [Condition]) {
 
   @server.hear(@last_poll.heard(), @last_poll.asked)
 
-  // If it's synchronized, the start of its range is one time that a majority votes for.
-  prove if @server.clock.is_synchronized() {
-    2 * votes_among(@last_poll.replies, @server.clock.possible().earliest) > @last_poll.asked
+  prove @server.clock.is_synchronized() == @last_poll.has_majority()
+  prove if not @is_unplugged {
+    votes_against(@last_poll.replies, now) <= count_lying(conditions)
+  } by {
+    only_liars_deny(conditions, @last_poll.replies, now)
   }
 
   // Only the sources that answer can vote.
@@ -130,6 +142,7 @@ pub fn Station.poll(edit self, conditions: [Condition]) {
 pub spec fn Station.is_up_to_date(self, conditions: [Condition]) -> Bool {
   @has_replies_from(conditions)
     and @server.clock.is_synchronized() == @last_poll.has_majority()
+    and (if @server.clock.is_synchronized() and @server.is_misled { are_mostly_lying(conditions) })
     and every reach: Int {
       if not @is_unplugged and are_mostly_honest(conditions, reach) { @is_guided_within(reach) }
     }
@@ -169,7 +182,7 @@ pub fn Station.standing_of(self, source: Source, condition: Condition) -> Standi
   if reply.has(agreement.best.middle()) { :agrees } else { :rejected }
 }
 
-// Every honest source votes for the true time, and none votes for a time that's out of its reach.
+// Every honest source votes for the true time, and against any that's out of its reach.
 proof fn honest_sources_decide(
   conditions: [Condition],
   replies: [Span?],
@@ -181,12 +194,26 @@ proof fn honest_sources_decide(
   require every i, reply in replies { conditions[i].could_give(reply, now) }
 
   claim count_honest(conditions, reach) <= votes_among(replies, now)
+  claim count_honest(conditions, reach) + count_lying(conditions) <= count_in_use(conditions)
   claim if time < now - reach or time > now + reach {
-    votes_among(replies, time) + count_honest(conditions, reach) <= count_in_use(conditions)
+    count_honest(conditions, reach) <= votes_against(replies, time)
   }
 
   if replies.size > 0 {
     last = replies.size - 1
     honest_sources_decide(conditions[..last], replies[..last], now, reach, time)
+  }
+}
+
+// Only a liar votes against the true time.
+proof fn only_liars_deny(conditions: [Condition], replies: [Span?], now: Int) {
+  require replies.size == conditions.size
+  require every i, reply in replies { conditions[i].could_give(reply, now) }
+
+  claim votes_against(replies, now) <= count_lying(conditions)
+
+  if replies.size > 0 {
+    last = replies.size - 1
+    only_liars_deny(conditions[..last], replies[..last], now)
   }
 }

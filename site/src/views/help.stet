@@ -24,8 +24,8 @@ pub view Help(on.close) {
         "A source that has vanished still counts, until you remove it."
       </Topic>
       <Topic title="The range decides, and not the stamp.">
-        "A filing could have arrived at any time that a majority allows. It's late only if all of those are after midnight. "
-        "It can be miscalled only if half or more of the sources were lying or silent when its server last found a majority."
+        "A filing could have arrived at any time that no majority rules out. It's late only if all of those are after midnight. "
+        "It can be miscalled only if more than half of the sources were lying when its server last found a majority."
       </Topic>
       <p class="caption">
         "Drift, lag and corrections are far larger than in life, so that they show in a few minutes."
