@@ -42,6 +42,27 @@ test "only drags of the same slider, within three seconds, are logged as one" {
   ]
 }
 
+test "a lie that miscalled filings is still logged once it has been taken back" {
+  tab = open_drill("Calm night")
+  tab.click("Lie: Public pool")
+  tab.click("Lie: National lab")
+  go_to(tab, -1500)
+  tab.click("Lie: Roof GPS")
+  go_to(tab, 1000)
+  tab.click("Lie: Roof GPS")
+  expect tab.texts(css("#verdicts dd"))[3] == "4"
+  expect tab.texts(css("#log li"))[..2]
+    == ["00:00:01 Roof GPS tells the truth again.", "23:59:58 Roof GPS lies by +1.200 s."]
+}
+
+test "a drill's lie is still logged when it's put right at once" {
+  tab = open_drill("One liar")
+  go_to(tab, -200_000)
+  tab.click("Lie: Roof GPS")
+  expect tab.texts(css("#log span"))[..2]
+    == ["Roof GPS tells the truth again.", "Roof GPS lies by +1.200 s."]
+}
+
 test "moves that were wound back are listed until a new one replaces them" {
   tab = open_drill("Calm night")
   tab.click("Jump: Civil")
