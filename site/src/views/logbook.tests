@@ -1,0 +1,39 @@
+import ../sim/night { Night }
+import ../sim/source { Lie, Source }
+import ../rules/server { Drift }
+
+// Each step is a few of the controls, so that the same one is often used twice running.
+type Step = lie(Lie) | drift(Drift) | file
+type Pause = Int where 1 <= it <= 4000
+
+// What someone who reads the logbook would take the GPS's lie and Civil's drift to be at a time.
+fn as_logged(night: Night, time: Int) -> (Int, Int) {
+  var lie = 0, drift = Office.civil.drift
+  for entry in without_drags(night.log) {
+    if entry.at > time { break }
+    if entry.event is :did(:set_lie(_, size)) { lie = size }
+    if entry.event is :did(:set_drift(_, rate)) { drift = rate }
+  }
+
+  (lie, drift)
+}
+
+test "the logbook tells how things stood when each filing came, and how they stand now" (
+  steps: List<(Pause, Step)>,
+) {
+  var night = Night(), moments = List<(Int, (Int, Int))>()
+  for i, (pause, step) in steps {
+    night.run_to(night.now + pause)
+    night.apply(match step {
+      :lie(size) => :set_lie(:gps, size)
+      :drift(rate) => :set_drift(:civil, rate)
+      :file => :file(:civil, "Roe v. Doe")
+    })
+
+    if step is :file or i == steps.size - 1 {
+      moments.push((night.now, (night.conditions[0].lie, night.stations[0].server.drift)))
+    }
+  }
+
+  for (time, settings) in moments { expect as_logged(night, time) == settings }
+}
