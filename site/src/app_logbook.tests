@@ -55,6 +55,19 @@ test "a lie that miscalled filings is still logged once it has been taken back" 
     == ["00:00:01 Roof GPS tells the truth again.", "23:59:58 Roof GPS lies by +1.200 s."]
 }
 
+test "a drag is also logged where it stood when a filing came" {
+  tab = open_drill("Calm night")
+  go_to(tab, -100)
+  for size in ["50", "100"] { tab.type("Size of lie: Roof GPS", size) }
+  go_to(tab, 0)
+  for size in ["150", "200"] { tab.type("Size of lie: Roof GPS", size) }
+  expect tab.texts(css("#log span")) == [
+    "Roof GPS lies by +0.200 s.",
+    "Roof GPS lies by +0.100 s.",
+    "Synchronized: Civil, Criminal, Appeals.",
+  ]
+}
+
 test "a drill's lie is still logged when it's put right at once" {
   tab = open_drill("One liar")
   go_to(tab, -200_000)

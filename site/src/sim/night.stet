@@ -11,6 +11,8 @@ const sample_interval = 1000
 
 pub type Action =
   | set_lie(Source, Lie)
+  // The same, as one step of a drag.
+  | drag_lie(Source, Lie)
   | set_lagging(Source, Bool)
   | set_silent(Source, Bool)
   | set_removed(Source, Bool)
@@ -135,7 +137,7 @@ pub fn Night.apply(edit self, action: Action) {
   }
 
   match action {
-    :set_lie(source, lie) => @conditions[Int(source)].lie = lie
+    :set_lie(source, lie) | :drag_lie(source, lie) => @conditions[Int(source)].lie = lie
     :set_lagging(source, is_on) => @conditions[Int(source)].is_lagging = is_on
     :set_silent(source, is_on) => @conditions[Int(source)].is_silent = is_on
     :set_removed(source, is_on) => @conditions[Int(source)].is_removed = is_on
@@ -148,8 +150,8 @@ pub fn Night.apply(edit self, action: Action) {
     }
   }
 
-  if action is :file(_, _) { return }
   @log.push(LogEntry { at: @now, event: :did(action) })
+  if action is :file(_, _) { return }
 
   // Polling at once lets a fault show its effect even while the night is paused.
   poll(edit @stations, @conditions, @now, edit @log)

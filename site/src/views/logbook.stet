@@ -8,10 +8,10 @@ import ../sim/station { Office }
 const drag_pause = 3000
 
 pub view Logbook() {
-  live ahead = console.replay.moves
-    .filter(move => move.at > console.now)
-    .map(move => LogEntry { at: move.at, event: :did(move.action) })
-  live past = console.replay.night.log
+  live moves = console.replay.moves.map(move => LogEntry { at: move.at, event: :did(move.action) })
+  live ahead = without_drags(@moves.filter(entry => entry.at > console.now))
+  live past =
+    without_drags(console.replay.night.log).filter(entry => entry.event is not :did(:file(_, _)))
 
   <section class="panel">
     <header>
@@ -33,7 +33,7 @@ pub view Logbook() {
 
 view Entries(entries: List<LogEntry>) {
   <ol>
-    for i, entry in without_drags(entries).reversed() key i {
+    for i, entry in entries.reversed() key i {
       <li
         class.lost={entry.event is :lost_majority(_)}
         class.found={entry.event is :found_majority(_)}
@@ -47,7 +47,8 @@ view Entries(entries: List<LogEntry>) {
   </ol>
 }
 
-// Keeps only where each drag of a slider ended.
+// Keeps only where each drag of a slider ended, or stood when a filing came or anything else
+// happened.
 fn without_drags(entries: [LogEntry]) -> List<LogEntry> {
   var kept = List<LogEntry>()
   for i, entry in entries {
@@ -61,7 +62,7 @@ fn without_drags(entries: [LogEntry]) -> List<LogEntry> {
 fn is_one_drag(first: LogEntry, next: LogEntry) -> Bool {
   if next.at - first.at > drag_pause { return false }
   match (first.event, next.event) {
-    (:did(:set_lie(a, _)), :did(:set_lie(b, _))) => a == b
+    (:did(:drag_lie(a, _)), :did(:drag_lie(b, _))) => a == b
     (:did(:set_drift(a, _)), :did(:set_drift(b, _))) => a == b
     else => false
   }
@@ -79,8 +80,8 @@ fn names(offices: [Office]) -> Text { offices.map(office => office.label).join("
 
 fn action_text(action: Action) -> Text {
   match action {
-    :set_lie(source, 0) => "{source.label} tells the truth again."
-    :set_lie(source, lie) => "{source.label} lies by {format.offset(lie)}."
+    :set_lie(source, 0) | :drag_lie(source, 0) => "{source.label} tells the truth again."
+    :set_lie(source, lie) | :drag_lie(source, lie) => "{source.label} lies by {format.offset(lie)}."
     :set_lagging(source, true) => "{source.label} starts to lag."
     :set_lagging(source, false) => "{source.label} stops lagging."
     :set_silent(source, true) => "{source.label} vanishes."

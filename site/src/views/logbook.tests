@@ -1,9 +1,9 @@
 import ../sim/night { Night }
-import ../sim/source { Lie, Source }
+import ../sim/source { Lie }
 import ../rules/server { Drift }
 
-// Each step is a few of the controls, so that the same one is often used twice running.
-type Step = lie(Lie) | drift(Drift) | file
+// The steps use only a few of the controls, so that the same one is often used twice running.
+type Step = press(Lie) | drag(Lie) | drift(Drift) | file
 type Pause = Int where 1 <= it <= 4000
 
 // What someone who reads the logbook would take the GPS's lie and Civil's drift to be at a time.
@@ -11,7 +11,7 @@ fn as_logged(night: Night, time: Int) -> (Int, Int) {
   var lie = 0, drift = Office.civil.drift
   for entry in without_drags(night.log) {
     if entry.at > time { break }
-    if entry.event is :did(:set_lie(_, size)) { lie = size }
+    if entry.event is :did(:set_lie(_, size) | :drag_lie(_, size)) { lie = size }
     if entry.event is :did(:set_drift(_, rate)) { drift = rate }
   }
 
@@ -25,7 +25,8 @@ test "the logbook tells how things stood when each filing came, and how they sta
   for i, (pause, step) in steps {
     night.run_to(night.now + pause)
     night.apply(match step {
-      :lie(size) => :set_lie(:gps, size)
+      :press(size) => :set_lie(:gps, size)
+      :drag(size) => :drag_lie(:gps, size)
       :drift(rate) => :set_drift(:civil, rate)
       :file => :file(:civil, "Roe v. Doe")
     })
@@ -36,4 +37,6 @@ test "the logbook tells how things stood when each filing came, and how they sta
   }
 
   for (time, settings) in moments { expect as_logged(night, time) == settings }
+  expect without_drags(night.log).count(entry => entry.event is :did(:set_lie(_, _)))
+    == steps.count(((_, step)) => step is :press(_))
 }

@@ -67,7 +67,7 @@ view SourceLane(source: Source, condition: Condition, standing: Standing, reply:
           max={max_lie}
           step="50"
           value={condition.lie}
-          on.input={console.act(:set_lie(source, value))}
+          on.input={console.act(:drag_lie(source, value))}
         />
       }
     </div>
