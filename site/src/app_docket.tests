@@ -24,6 +24,18 @@ test "a search finds the filings that were too close to call" {
   expect tab.is_visible("Filing 14, taken by Appeals")
 }
 
+test "a search finds the filings that were miscalled, and still counts them as late" {
+  tab = open_drill("Conspiracy")
+  go_to(tab, 20_000)
+  tab.type(css("#docket input[type=search]"), "miscalled")
+  wait(1s)
+  expect tab.texts(css("#docket td .link"))
+    == ["Hale v. Meridian Bank", "State v. Okafor", "Reyes v. Bright Dairy", "In re Calloway Mills"]
+  tab.type(css("#docket input[type=search]"), "late")
+  wait(1s)
+  expect tab.count(css("#docket td .link")) == 10
+}
+
 test "a server's stamps rise even while it works off a jump" {
   tab = open_drill("Runaway clock")
   go_to(tab, 20_000)
