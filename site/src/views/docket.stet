@@ -5,7 +5,16 @@ import ../console
 import ../format
 import ../sim/receipt { Receipt }
 
-data Entry { number: Int, title: Text, server: Text, stamp: Int, earliest: Int, verdict: Text }
+data Entry {
+  number: Int,
+  title: Text,
+  server: Text,
+  stamp: Int,
+  earliest: Int,
+  verdict: Text,
+  remark: Text,
+}
+
 Entry is fields.Fields
 
 fn entry_for(receipt: Receipt) -> Entry {
@@ -16,6 +25,7 @@ fn entry_for(receipt: Receipt) -> Entry {
     stamp: receipt.filing.stamp,
     earliest: receipt.filing.possible.earliest,
     verdict: receipt.filing.verdict().label,
+    remark: if receipt.is_wrong() { "miscalled" } else { "" },
   }
 }
 
@@ -26,7 +36,7 @@ pub view Docket() {
     column("server", "Server", filter: true),
     column("stamp", "Stamped", searchable: false),
     column("earliest", "Possible times", searchable: false),
-    column("verdict", "Verdict", filter: true, cell_class: "card-top"),
+    column("verdict", "Verdict", filter: true, cell_class: "card-top", also_shows: ["remark"]),
   ]
   live entries = console.receipts.map(entry_for)
   live table =
