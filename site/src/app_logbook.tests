@@ -84,3 +84,10 @@ test "moves that were wound back are listed until a new one replaces them" {
   tab.click("Lag: Roof GPS")
   expect tab.count(css("#ahead")) == 0
 }
+
+test "the focus stays on the line that was chosen" {
+  tab = open_drill("Blackout")
+  tab.press_in("23:56:23", "enter")
+  tab.press("enter")
+  expect true_time(tab) == "23:56:23.000" and tab.is_focused("23:56:23")
+}
