@@ -95,19 +95,20 @@ test "the focus stays on the line that was chosen" {
 // The night is at 23:56:40, so four of these lines are in the past and three are moves to come.
 test "however the night moves, the focus never slides to another line" {
   line = each("23:56:00", "23:56:18", "23:56:23", "23:56:35", "23:56:45", "23:56:55", "23:57:05")
-  keys = each("enter", "b", "b b", "m", "p", "1")
   tab = open_drill("Blackout")
   for time in [-205_000, -195_000, -185_000, -175_000] {
     go_to(tab, time)
     tab.click("Jump: Civil")
   }
 
-  go_to(tab, -200_000)
   tab.set_frame_rate(4)
-  tab.focus(line)
-  for key in keys.words() { tab.press(key) }
-  wait(2.5s)
-  focused = tab.texts(css("li button:focus"))
-  expect focused.all(time => time == line)
-  if line < "23:56:40" and tab.is_visible(line) { expect focused.size == 1 }
+  for keys in ["enter", "b", "b b", "m", "p", "1"] {
+    go_to(tab, -200_000)
+    tab.focus(line)
+    for key in keys.words() { tab.press(key) }
+    if keys == "p" { wait(2.5s) }
+    focused = tab.texts(css("li button:focus"))
+    expect focused.all(time => time == line)
+    if line < "23:56:40" and tab.texts(css("#log button")).has(line) { expect focused.size == 1 }
+  }
 }

@@ -7,11 +7,14 @@ import ../sim/station { Office }
 // Moves of one slider that are this close together count as one drag.
 const drag_pause = 3000
 
+// A line keeps its position as others come and go, and so keeps the focus.
+data Line { key position: Int, entry: LogEntry }
+
 pub view Logbook() {
   live moves = console.replay.moves.map(move => LogEntry { at: move.at, event: :did(move.action) })
-  live ahead = without_drags(@moves.filter(entry => entry.at > console.now))
+  live ahead = lines_of(@moves).filter(line => line.entry.at > console.now)
   live past =
-    without_drags(console.replay.night.log).filter(entry => entry.event is not :did(:file(_, _)))
+    lines_of(console.replay.night.log).filter(line => line.entry.event is not :did(:file(_, _)))
 
   <section class="panel">
     <header>
@@ -23,17 +26,18 @@ pub view Logbook() {
           <p class="caption">
             "These moves of yours will play again, unless you make a new one first."
           </p>
-          <Entries entries={@ahead}/>
+          <Lines lines={@ahead}/>
         </div>
       }
-      <div id="log"><Entries entries={@past}/></div>
+      <div id="log"><Lines lines={@past}/></div>
     </div>
   </section>
 }
 
-view Entries(entries: List<LogEntry>) {
+view Lines(lines: List<Line>) {
   <ol>
-    for i, entry in entries.reversed() key i {
+    for line in lines.reversed() {
+      entry = line.entry
       <li
         class.lost={entry.event is :lost_majority(_)}
         class.found={entry.event is :found_majority(_)}
@@ -49,11 +53,11 @@ view Entries(entries: List<LogEntry>) {
 
 // Keeps only where each drag of a slider ended, or stood when a filing came or anything else
 // happened.
-fn without_drags(entries: [LogEntry]) -> List<LogEntry> {
-  var kept = List<LogEntry>()
-  for i, entry in entries {
-    if entries.get(i + 1) is some(next) and is_one_drag(entry, next) { continue }
-    kept.push(entry)
+fn lines_of(entries: [LogEntry]) -> List<Line> {
+  var kept = List<Line>()
+  for position, entry in entries {
+    if entries.get(position + 1) is some(next) and is_one_drag(entry, next) { continue }
+    kept.push(Line { position, entry })
   }
 
   kept

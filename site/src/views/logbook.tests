@@ -9,7 +9,8 @@ type Pause = Int where 1 <= it <= 4000
 // What someone who reads the logbook would take the GPS's lie and Civil's drift to be at a time.
 fn as_logged(night: Night, time: Int) -> (Int, Int) {
   var lie = 0, drift = Office.civil.drift
-  for entry in without_drags(night.log) {
+  for line in lines_of(night.log) {
+    entry = line.entry
     if entry.at > time { break }
     if entry.event is :did(:set_lie(_, size) | :drag_lie(_, size)) { lie = size }
     if entry.event is :did(:set_drift(_, rate)) { drift = rate }
@@ -37,6 +38,6 @@ test "the logbook tells how things stood when each filing came, and how they sta
   }
 
   for (time, settings) in moments { expect as_logged(night, time) == settings }
-  expect without_drags(night.log).count(entry => entry.event is :did(:set_lie(_, _)))
+  expect lines_of(night.log).count(line => line.entry.event is :did(:set_lie(_, _)))
     == steps.count(((_, step)) => step is :press(_))
 }
