@@ -17,3 +17,22 @@ test "going back up from the docket doesn't put the focus behind the playback ba
   while not tab.is_focused("Columns") { tab.press("shift+tab") }
   expect is_focus_below(tab, ".transport")
 }
+
+// The narrower window is the narrowest in which the bar stays at the top.
+test "no control below the playback bar is covered when it gets the focus" {
+  set_time_limit(240s)
+  width = each(896, 1280)
+  tab = open_drill("Conspiracy")
+  go_to(tab, 20_000)
+  tab.resize(width, 400)
+  tab.focus("23:56:00")
+  while not tab.is_focused("File now: Civil") {
+    tab.press("shift+tab")
+
+    // The docket's own box takes the focus too, and is taller than the window.
+    if tab.count(css(".rows:focus")) == 0 { expect is_focus_below(tab, ".transport") }
+    if tab.count(css("#docket td :focus")) == 1 {
+      expect is_focus_below(tab, "#docket th:first-child")
+    }
+  }
+}
