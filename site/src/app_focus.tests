@@ -1,4 +1,4 @@
-import test_tabs { BrowserTab, css }
+import test_tabs { BrowserTab, css, role }
 import ./helpers { go_to, open_drill }
 
 with test_tabs
@@ -35,4 +35,15 @@ test "no control below the playback bar is covered when it gets the focus" {
       expect is_focus_below(tab, "#docket th:first-child")
     }
   }
+}
+
+test "using the playback bar from the keyboard leaves the page where it is" {
+  tab = open_drill("Calm night")
+  tab.resize(1280, 600)
+  tab.focus("Rows per page")
+  docket_top = tab.bounding_box(css("#docket")).y
+  tab.focus("Play")
+  tab.press("tab")
+  expect tab.is_focused(role(:button, "Back 10 seconds"))
+  expect tab.bounding_box(css("#docket")).y == docket_top
 }

@@ -13,6 +13,9 @@
 
 @media (width >= 56rem) {
   .transport { position: sticky; top: 0.4rem }
+
+  /* Keeps the focus clear of the bar, even of two rows, unless the focus is in the bar. */
+  :global(html):has(.transport:not(:focus-within)) { scroll-padding-top: 8.5rem }
 }
 
 .true-time, .buttons { display: flex; align-items: center }
