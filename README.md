@@ -52,6 +52,8 @@ These are proved, for every input:
   in use answer honestly, a server that's plugged in is synchronized and miscalls no new filing,
   whatever the others say and whatever happened earlier. It calls a filing uncertain only within
   1.34 s of midnight, or 0.44 s if the honest sources that don't lag are a majority by themselves.
+- **A fault or a repair takes effect on the source or the server that it names.** It's remembered
+  for a replay, and drops none of your moves up to that moment.
 
 The proofs stop at sim/, so none covers console.stet or what the views draw. They're about calls
 that return: overflows and indexes that aren't proved safe are checked at run time, and would panic.
@@ -62,8 +64,8 @@ These are only tested:
   counting the votes at every time.
 - How soon a correction is finished, each source's own margin, and which sources are shown as
   rejected.
-- That each fault changes the source or the server that it names, and that a drill's faults and
-  filings come when they're due.
+- That a fault changes no other setting, and that a drill's faults and filings come when they're
+  due.
 - That a rewind replays the night exactly. Generated moves and rewinds are compared with running
   the night from its start in one go.
 - The receipts' order and titles.

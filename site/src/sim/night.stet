@@ -100,11 +100,17 @@ pub fn Night.run_to(edit self, time: Int) {
 
 pub fn Night.apply(edit self, action: Action) {
   claim @now == old @now
+  claim @reflects(action)
 
   // No fault or repair moves a clock, apart from a jump of that very one.
   claim every i, station in @stations {
     (action is :jump(office) and Int(office) == i)
       or station.server.clock.reading == (old @stations)[i].server.clock.reading
+  }
+
+  claim if action is :jump(office) {
+    @stations[Int(office)].server.clock.stamp()
+      == (old @stations)[Int(office)].server.clock.stamp() + 1000
   }
 
   // A filing is stamped once, by the server that it's sent to, with what that server knows then.
@@ -155,6 +161,21 @@ pub fn Night.apply(edit self, action: Action) {
 
   // Polling at once lets a fault show its effect even while the night is paused.
   poll(edit @stations, @conditions, @now, edit @log)
+}
+
+// What the action sets has that setting, or its server has just stamped a filing. A jump leaves
+// nothing to tell it by.
+pub spec fn Night.reflects(self, action: Action) -> Bool {
+  match action {
+    :set_lie(source, lie) | :drag_lie(source, lie) => @conditions[Int(source)].lie == lie
+    :set_lagging(source, is_on) => @conditions[Int(source)].is_lagging == is_on
+    :set_silent(source, is_on) => @conditions[Int(source)].is_silent == is_on
+    :set_removed(source, is_on) => @conditions[Int(source)].is_removed == is_on
+    :set_unplugged(office, is_on) => @stations[Int(office)].is_unplugged == is_on
+    :set_drift(office, drift) => @stations[Int(office)].server.drift == drift
+    :jump(_) => true
+    :file(office, _) => @stations[Int(office)].server.filings.last()?.arrived == @now
+  }
 }
 
 // It isn't miscalled, and is uncertain only if it came within `doubt` milliseconds of midnight.

@@ -44,7 +44,11 @@ pub fn Replay.seek(edit self, time: Int) {
 
 // Acting after a rewind starts a new future, without the moves that had been made in the old one.
 pub fn Replay.act(edit self, action: Action) {
-  claim @night.now == old @night.now
+  claim @night.now == old @night.now and @night.reflects(action)
+
+  // It's remembered, and so is every move up to now.
+  claim @moves
+    == (old @moves).filter(move => move.at <= @night.now) + [Cue { at: @night.now, action }]
 
   now = @night.now
   @moves.retain(move => move.at <= now)
