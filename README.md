@@ -38,7 +38,7 @@ These are proved, for every input:
 - **A server is synchronized exactly when more than half of the sources in use agreed at its last
   poll,** where a silent source counts against them. That poll was less than 4 seconds ago, and no
   source's condition has changed since. A poll with no majority marks the server unsynchronized,
-  and changes nothing else about its clock.
+  and changes nothing else about its clock. Its uncertainty grows for as long as it's so marked.
 - **A range is no wider than it has to be.** A poll with a majority sets it to run from the first to
   the last time that no majority rules out. Each end then spreads by 5 ms for each second that the
   crystal counts, and only such a poll narrows it. A filing gets that range, rounded outward to

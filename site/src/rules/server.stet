@@ -82,6 +82,8 @@ pub fn Server.new(now: Int, offset: BootOffset, drift: Drift) -> Server {
 pub fn Server.run_for(edit self, millis: Size) {
   claim if millis > 0 { is_wider(@clock.bounds, old @clock.bounds) }
   claim @now == old @now + millis
+  claim 946_000 * millis <= @clock.reading - old @clock.reading <= 1_055_000 * millis
+  claim @clock.bounds.growth_from(old @clock.bounds) >= 9960 * millis
 
   // The clock ticks by what its crystal counts, and nothing else happens to it.
   claim @clock == (old @clock).after_tick(millis * (1000 + @drift))

@@ -16,6 +16,10 @@ pub spec fn Span.is_within(self, reach: Int, time: Int) -> Bool {
 
 pub fn Span.width(self) -> Int { @latest - @earliest }
 
+pub spec fn Span.growth_from(self, before: Span) -> Int {
+  (@latest - @earliest) - (before.latest - before.earliest)
+}
+
 pub fn Span.middle(self) -> Int {
   claim @has(result)
 

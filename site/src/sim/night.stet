@@ -44,6 +44,21 @@ pub type Night {
   claim every method {
     are_mostly_lying(@conditions) or misleads_none(old @stations, @stations)
   }
+  // An unsynchronized server's range grows by about 10 ms a second. A longer run could have had a
+  // majority and lost it again.
+  claim every method {
+    if @now - old @now <= 4000 {
+      every i, station in @stations {
+        station.server.clock.is_synchronized() or has_spread((old @stations)[i], station)
+      }
+    }
+  }
+
+// Its range has grown by 10 ms for each second that the slowest crystal would have counted.
+spec fn has_spread(before: Station, after: Station) -> Bool {
+  after.server.clock.bounds.growth_from(before.server.clock.bounds)
+    >= 9960 * (after.server.now - before.server.now)
+}
 
 pub spec fn carries_on(before: [Station], after: [Station]) -> Bool {
   after.size == before.size and every i, station in before {
@@ -88,6 +103,19 @@ pub fn Night.run_to(edit self, time: Int) {
     invariant are_mostly_lying(@conditions) or misleads_none(old @stations, @stations)
     invariant every station in @stations {
       0 <= @now - station.last_poll.at <= @now.floor_mod(4000)
+    }
+
+    invariant every i, station in @stations {
+      if @now - @now.floor_mod(4000) <= old @now
+          or (@now - old @now <= 4000 and not station.server.clock.is_synchronized()) {
+        has_spread((old @stations)[i], station)
+      }
+    }
+
+    invariant every i, station in @stations {
+      946_000 * (@now - old @now)
+        <= station.server.clock.reading - (old @stations)[i].server.clock.reading
+        <= 1_055_000 * (@now - old @now)
     }
 
     step = min(time - @now, sample_interval - @now.floor_mod(sample_interval))
@@ -202,7 +230,15 @@ fn do_what_is_due(
       == if now % poll_interval == 0 { station.server.now } else { (old stations)[i].last_poll.at }
   }
 
+  claim every i, station in stations {
+    station.server.clock.reading == (old stations)[i].server.clock.reading
+  }
+
   claim are_mostly_lying(conditions) or misleads_none(old stations, stations)
+  claim every i, station in stations {
+    (now % poll_interval == 0 and station.server.clock.is_synchronized())
+      or station.server.clock.bounds == (old stations)[i].server.clock.bounds
+  }
 
   if now % poll_interval == 0 { poll(edit stations, conditions, now, edit log) }
   if now % sample_interval == 0 {
