@@ -122,6 +122,14 @@ pub fn Night.run_to(edit self, time: Int) {
     for edit station in @stations { station.server.run_for(step) }
     prove every station in @stations { station.is_up_to_date(@conditions) }
     @now += step
+
+    // Stated before the poll, the clocks' speed is quicker to prove.
+    prove every i, station in @stations {
+      946_000 * (@now - old @now)
+        <= station.server.clock.reading - (old @stations)[i].server.clock.reading
+        <= 1_055_000 * (@now - old @now)
+    }
+
     do_what_is_due(edit @stations, @conditions, @now, edit @log)
   }
 }

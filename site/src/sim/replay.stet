@@ -35,6 +35,8 @@ pub fn Replay.seek(edit self, time: Int) {
   // The sort is stable, so cues at the same time keep the order in which they first happened.
   due = (@drill.cues() + @moves).filter(cue => first_due <= cue.at <= goal)
   for cue in due.sorted_by(it => it.at) {
+    invariant goal < old @night.now or carries_on(old @night.stations, @night.stations)
+
     @night.run_to(cue.at)
     @night.apply(cue.action)
   }

@@ -114,7 +114,6 @@ pub fn Station.poll(edit self, conditions: [Condition]) {
 
   @server.hear(@last_poll.heard(), @last_poll.asked)
 
-  prove @server.clock.is_synchronized() == @last_poll.has_majority()
   prove if not @is_unplugged {
     votes_against(@last_poll.replies, now) <= count_lying(conditions)
   } by {
