@@ -10,6 +10,27 @@ experimental, and has only been tried in Chromium.
     stet test
     stet prove
 
+## Open questions
+
+The brief doesn't settle these. The first three let a timely filing be called late.
+
+1. **Should a server go on trusting a range that its sources now dispute?** In Conspiracy, remove one
+   liar at 23:59:30. The vote is two against two, and the servers are unsynchronized, but they still
+   miscall four filings. They could instead widen their ranges to cover both sides.
+2. **Should a server believe a majority that contradicts its own clock?** In Conspiracy its range
+   leaps by 1.2 s, which no drift could explain. It could instead call filings uncertain until the
+   technician accepts the leap.
+3. **Should one source be enough?** In One liar, remove the four honest sources, and four filings are
+   miscalled. A server could instead need two or three to synchronize.
+4. **Should a tie count as agreement?** If the state network and the radio both lie by −0.45 s, they
+   can tie with the honest three and win by being earlier, so two honest sources show as rejected.
+   The verdicts stay right. A tie could instead go to the range that's nearer the clock.
+5. **Should "Uncertainty" cover the clock's reading?** It's half the range's width, so after a Jump
+   a card can say ±0.2 s of a reading that's a second off. Measured from the reading, it could
+   shrink while a server is unsynchronized, which the brief forbids.
+6. **Should your moves be harder to lose?** A reload or "Start this drill over" drops them all, and
+   any move after a rewind drops the later ones, with no undo. They could be saved, with an Undo.
+
 ## Using it
 
 - **Pick a drill.** Each is the same 19 filings with different faults. The night plays by itself,
@@ -38,7 +59,8 @@ These are proved, for every input:
 - **A server is synchronized exactly when more than half of the sources in use agreed at its last
   poll,** where a silent source counts against them. That poll was less than 4 seconds ago, and no
   source's condition has changed since. A poll with no majority marks the server unsynchronized,
-  and changes nothing else about its clock. Its uncertainty grows for as long as it's so marked.
+  and changes nothing else about its clock. Any stretch of up to 4 seconds that ends with it so
+  marked leaves it less sure of the time.
 - **A range is no wider than it has to be.** A poll with a majority sets it to run from the first to
   the last time that no majority rules out. Each end then spreads by 5 ms for each second that the
   crystal counts, and only such a poll narrows it. A filing gets that range, rounded outward to
@@ -79,12 +101,14 @@ These are only tested:
 - A server steers for the range with the most votes, but judges filings by the wider one that covers
   every time that no majority rules out. One small lie can pull the first off the true time, which
   could have a timely filing called late. A silent source rules out nothing.
-- The range decides a verdict, and not the stamp, which can be outside it during a correction.
+- The range decides a verdict, and not the stamp, which can be outside it during a correction or
+  after a Jump.
 - A false majority does fool a server, until an honest one puts it right. Merely losing the false
   majority isn't enough. The page marks the verdicts that this makes wrong as miscalled, and a
   repair doesn't revise them.
 - Servers poll every 4 seconds, and at once after any fault or repair. Drift (up to 4 ms a second)
   and corrections are far larger than in life, so that they show in a few minutes.
+- The logbook lists a drag of a slider where it ended, and wherever it stood when a filing came.
 - Winding back runs the night again from its start. Your later moves are played again, until you
   make a new one, which drops them. Nothing is kept after a reload.
 
