@@ -31,6 +31,11 @@ test "a conspiracy has the last second's four timely filings called late" {
   expect outcome(:conspiracy, []) == Tally { on_time: 8, uncertain: 1, late: 10, wrong: 4 }
 }
 
+test "a conspiracy that's cut to two against two leaves those four in doubt" {
+  expect outcome(:conspiracy, [:set_removed(:pool, true)])
+    == Tally { on_time: 8, uncertain: 7, late: 4, wrong: 0 }
+}
+
 test "one liar wrongs nobody, even when two other sources have vanished" {
   moves: List<Action> = [:set_silent(:lab, true), :set_silent(:state, true), :set_lie(:gps, 250)]
   expect outcome(:calm, moves).wrong == 0
