@@ -178,6 +178,13 @@ pub fn Night.apply(edit self, action: Action) {
       and if filing.was_synchronized { filing.is_called_fairly() }
   }
 
+  // Nor does one that hears even one honest source, whatever happened earlier.
+  claim if action is :file(office, _) and not are_mostly_lying(@conditions) {
+    station = @stations[Int(office)]
+    station.server.filings.last() is some(filing)
+      and if station.hears_the_truth(@conditions) { filing.is_called_fairly() }
+  }
+
   match action {
     :set_lie(source, lie) | :drag_lie(source, lie) => @conditions[Int(source)].lie = lie
     :set_lagging(source, is_on) => @conditions[Int(source)].is_lagging = is_on

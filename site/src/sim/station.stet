@@ -147,6 +147,11 @@ pub spec fn Station.is_up_to_date(self, conditions: [Condition]) -> Bool {
     }
 }
 
+// It's plugged in, and at least one source in use answers honestly.
+pub spec fn Station.hears_the_truth(self, conditions: [Condition]) -> Bool {
+  not @is_unplugged and conditions.any(it => it.is_truthful())
+}
+
 // Since a poll that left its range within `reach` of the true time, the crystal's drift and
 // tolerance have moved each end by at most 10 ms a second.
 pub spec fn Station.is_guided_within(self, reach: Int) -> Bool {
