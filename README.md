@@ -59,17 +59,23 @@ These are proved, for every input:
 - **A server is synchronized exactly when more than half of the sources in use agreed at its last
   poll,** where a silent source counts against them. That poll was less than 4 seconds ago, and no
   source's condition has changed since. A poll with no majority marks the server unsynchronized,
-  and changes nothing else about its clock. Any stretch of up to 4 seconds that ends with it so
-  marked leaves it less sure of the time.
+  and changes nothing else about its clock but its range, so it steers for none of those replies and
+  finishes the correction that it had. Any stretch of up to 4 seconds that ends with it so marked
+  leaves it less sure of the time.
 - **A range is no wider than it has to be.** A poll with a majority sets it to run from the first to
-  the last time that no majority rules out. Each end then spreads by 5 ms for each second that the
-  crystal counts, and only such a poll narrows it. A filing gets that range, rounded outward to
+  the last time that no majority rules out. A poll with none widens it just enough to take in the
+  whole of every reply, and leaves it alone if there are no replies. Between polls, each end spreads
+  by 5 ms for each second that the crystal counts. A filing gets that range, rounded outward to
   milliseconds.
+- **Only a poll with a majority ever narrows a range.**
 - **A filing is called late exactly when all of its possible times are after midnight,** and on time
   exactly when none is.
 - **Nobody is miscalled unless their server was misled when they filed, and it takes a majority of
   liars to mislead one.** That's more than half of the sources in use when it last synchronized,
   however many of the rest lagged or vanished.
+- **One honest source is enough to keep a server from miscalling.** If it heard one at its last poll,
+  it miscalls no new filing, whatever happened earlier, unless more than half of the sources in use
+  are lying.
 - **An honest majority puts a server right, and keeps it sure.** While more than half of the sources
   in use answer honestly, a server that's plugged in is synchronized and miscalls no new filing,
   whatever the others say and whatever happened earlier. It calls a filing uncertain only within
@@ -103,9 +109,9 @@ These are only tested:
   could have a timely filing called late. A silent source rules out nothing.
 - The range decides a verdict, and not the stamp, which can be outside it during a correction or
   after a Jump.
-- A false majority does fool a server, until an honest one puts it right. Merely losing the false
-  majority isn't enough. The page marks the verdicts that this makes wrong as miscalled, and a
-  repair doesn't revise them.
+- A false majority does fool a server, and losing that majority isn't enough: a misled server that
+  hears no honest source stays misled, unless its range happens to widen over the true time. The
+  page marks the verdicts that this makes wrong as miscalled, and a repair doesn't revise them.
 - Servers poll every 4 seconds, and at once after any fault or repair. Drift (up to 4 ms a second)
   and corrections are far larger than in life, so that they show in a few minutes.
 - The logbook lists a drag of a slider where it ended, and wherever it stood when a filing came.

@@ -8,7 +8,7 @@ test "the docket lists the newest filing first, and empties on a rewind" {
   go_to(tab, -300)
   expect tab.count(css("#docket .stamp")) == 12
   expect tab.texts(css("#docket .stamp"))[0] == "23:59:58.785"
-  expect tab.texts(css("#docket .times"))[0] == "23:59:57.479 – 00:00:00.068"
+  expect tab.texts(css("#docket .times"))[0] == "23:59:57.459 – 00:00:00.114"
   expect tab.texts(css("#docket .verdict"))[3..5] == ["Uncertain", "On time"]
   go_to(tab, -240_000)
   expect tab.is_visible("Nothing has been filed yet.")

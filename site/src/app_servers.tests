@@ -25,9 +25,10 @@ test "in a blackout the servers are marked unsynchronized, and their uncertainty
   expect tab.texts(css(".servers .status")) == List.filled(3, "Unsynchronized")
   expect tab.texts(css("#server-criminal dd"))[0] == "±0.240 s"
 
-  // Criminal's crystal counts 99.6 of the next 100 seconds, and each adds 5 ms.
+  // Criminal's crystal counts 99.6 of the next 100 seconds, and each adds 5 ms. The radio's next
+  // three replies push the ends out by 66 ms in all, which adds 33 more.
   go_to(tab, -112_000)
-  expect tab.texts(css("#server-criminal dd"))[0] == "±0.738 s"
+  expect tab.texts(css("#server-criminal dd"))[0] == "±0.772 s"
 }
 
 test "a chart starts at its clock's error, and turns amber where the majority was lost" {

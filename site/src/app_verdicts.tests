@@ -52,19 +52,64 @@ test "a repair in the middle of the rush mends the verdicts after it, and revise
   expect tab.count("State v. Okafor: On time") == 1
 }
 
+test "removing one of three liars leaves the last second's filings uncertain" {
+  tab = open_drill("Conspiracy")
+  go_to(tab, -30_000)
+  expect tab.texts(css("#server-civil dd"))[0] == "±0.161 s"
+  tab.click("Remove: Public pool")
+  expect tab.texts(css("#server-civil .status")) == ["Unsynchronized"]
+  expect tab.texts(css("#server-civil dd"))[0] == "±0.780 s"
+  go_to(tab, 20_000)
+  expect tally(tab) == "8 7 4 0"
+  tab.click("Hale v. Meridian Bank: Uncertain")
+  expect tab.texts(css("dialog dd"))
+    == ["00:00:01.203", "23:59:59.940", "23:59:59.628", "00:00:01.632"]
+}
+
+test "removing a second liar later sets the widened range afresh" {
+  tab = open_drill("Conspiracy")
+  go_to(tab, -30_000)
+  tab.click("Remove: Public pool")
+  go_to(tab, -20_000)
+  tab.click("Remove: State network")
+  expect tab.texts(css("#server-civil .status")) == ["Synchronized"]
+  expect tab.texts(css("#server-civil dd"))[0] == "±0.120 s"
+  go_to(tab, 20_000)
+  expect tally(tab) == "12 2 5 0"
+}
+
+test "a misled server that's unplugged doesn't hear the vote split, and still miscalls" {
+  tab = open_drill("Conspiracy")
+  go_to(tab, -31_000)
+  tab.click("Unplug: Civil")
+  go_to(tab, -30_000)
+  tab.click("Remove: Public pool")
+  go_to(tab, 20_000)
+  expect tally(tab) == "8 5 6 2"
+  expect tab.texts(css("#verdicts .filing.wrong .title"))
+    == ["✕ Reyes v. Bright Dairy", "✕ Hale v. Meridian Bank"]
+}
+
+test "the two sources that are left in a blackout widen a range across midnight" {
+  tab = open_drill("Blackout")
+  go_to(tab, 20_000)
+  tab.click("Iyer v. Stonebridge: Uncertain")
+  expect tab.texts(css("dialog dd"))[2..] == ["23:59:59.991", "00:00:02.706"]
+}
+
 test "a receipt gives a filing's times, and draws them" {
   tab = open_drill("Blackout")
   go_to(tab, 0)
   tab.click("State v. Okafor: Uncertain")
 
-  // Criminal's range was -240 to +240 ms when it lost its majority, 211.62 s earlier. Since then
-  // the two ends have moved by -8.98 and +0.98 ms a second.
+  // The radio last widened Criminal's range to -296 ms 207.62 s earlier, and to +298 ms 199.62 s
+  // earlier. Since then the two ends have moved by -8.98 and +0.98 ms a second.
   expect tab.texts(css("dialog dd"))
-    == ["23:59:58.785", "23:59:59.620", "23:59:57.479", "00:00:00.068"]
+    == ["23:59:58.785", "23:59:59.620", "23:59:57.459", "00:00:00.114"]
   expect tab.is_visible("Filing 12, taken by Criminal while unsynchronized")
-  expect tab.is_visible("Too close to call: it was anywhere from 2.521 s early to 0.068 s late.")
-  expect percent_of(tab, "dialog .range", "left") == 1.519
-  expect percent_of(tab, "dialog .range", "width") == 49.789
+  expect tab.is_visible("Too close to call: it was anywhere from 2.541 s early to 0.114 s late.")
+  expect percent_of(tab, "dialog .range", "left") == 1.135
+  expect percent_of(tab, "dialog .range", "width") == 51.057
   expect percent_of(tab, "dialog .arrival", "left") == 42.692
 }
 
@@ -101,6 +146,6 @@ test "each lane has its verdict's color, and a distant filing gives its least la
   tab = open_drill("Blackout")
   go_to(tab, 20_000)
   expect ["on_time", "uncertain", "late"].map(name => tab.count(css(".filing .called-{name}")))
-    == [8, 8, 3]
+    == [8, 9, 2]
   expect tab.texts(css("#verdicts .after")) == ["7 s over →"]
 }

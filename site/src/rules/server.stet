@@ -41,7 +41,8 @@ pub type Server {
   pub readonly clock: ServerClock,
   pub drift: Drift,
   pub readonly filings: List<Filing> = [],
-  // Whether, the last time that it synchronized, a majority of its sources ruled out the true time.
+  // Whether, the last time that it synchronized, a majority of its sources ruled out the true time,
+  // and no reply since has held it.
   pub readonly is_misled: Bool = false,
 }
   // Its stamps never run backward.
@@ -94,12 +95,16 @@ pub fn Server.run_for(edit self, millis: Size) {
 
 pub fn Server.hear(edit self, replies: [Span], asked: Size) {
   spec is_deceived = is_ruled_out(replies, asked, old @now)
-  claim @is_misled == if @clock.is_synchronized() { is_deceived } else { old @is_misled }
+  spec is_still_misled = old @is_misled and votes_for(replies, old @now) == 0
+  claim @is_misled == if @clock.is_synchronized() { is_deceived } else { is_still_misled }
   claim @clock == (old @clock).after_hearing(replies, asked)
 
   @clock.hear(replies, asked)
+  true_votes = votes_for(replies, @now)
   if @clock.is_synchronized() {
-    @is_misled = replies.size - votes_for(replies, @now) >= majority_of(asked)
+    @is_misled = replies.size - true_votes >= majority_of(asked)
+  } else if true_votes > 0 {
+    @is_misled = false
   }
 }
 

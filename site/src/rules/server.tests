@@ -27,14 +27,18 @@ test "being told that it's an hour earlier doesn't turn the stamps back" {
   expect server.filings.map(filing => filing.stamp) == [0, 95]
 }
 
-test "a misled server stays so without a majority, until an honest one puts it right" {
+test "a misled server stays so until it hears the truth, and is sure once a majority tells it" {
   var server = Server(-500, 0, 0)
   server.hear([Span(300, 500)], 1)
   server.stamp_filing(1)
-  server.hear([Span(-600, -400)], 2)
+  server.hear([], 2)
   server.stamp_filing(2)
-  server.hear([Span(-600, -400)], 1)
+  server.hear([Span(200, 400)], 2)
   server.stamp_filing(3)
+  server.hear([Span(-600, -400)], 2)
+  server.stamp_filing(4)
+  server.hear([Span(-600, -400)], 1)
+  server.stamp_filing(5)
   expect server.filings.map(filing => (filing.was_misled, filing.verdict()))
-    == [(true, :late), (true, :late), (false, :on_time)]
+    == [(true, :late), (true, :late), (true, :late), (false, :uncertain), (false, :on_time)]
 }

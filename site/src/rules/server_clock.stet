@@ -80,12 +80,28 @@ pub fn ServerClock.after_tick(self, counted: Size) -> ServerClock {
 }
 
 // Takes the replies to a poll of `asked` sources. This changes the clock's speed, and never its
-// reading. Without a majority it believes none of them, and finishes the correction that it had.
+// reading. Without a majority it can't tell which of them is right, so it allows for them all,
+// steers for none, and finishes the correction that it had.
 pub fn ServerClock.hear(edit self, replies: [Span], asked: Size) {
   claim @is_synchronized() == (any time: Int { 2 * votes_for(replies, time) > asked })
-  claim if not @is_synchronized() { identical(self, ServerClock { ..old self, agreement: none }) }
 
-  // It aims at a time that has as many votes as any.
+  // Without a majority only its bounds change. They lose no time, and take in all of every reply.
+  claim if not @is_synchronized() {
+    identical(self, ServerClock { ..old self, bounds: @bounds, agreement: none })
+      and @bounds.covers(old @bounds)
+      and every reply in replies { @allows(reply.earliest) and @allows(reply.latest) }
+  }
+
+  // That's just enough, since an end of them only moves to the end of a reply.
+  claim if not @is_synchronized() and @bounds.earliest != old @bounds.earliest {
+    any reply in replies { @bounds.earliest == reply.earliest * 1_000_000 }
+  }
+
+  claim if not @is_synchronized() and @bounds.latest != old @bounds.latest {
+    any reply in replies { @bounds.latest == reply.latest * 1_000_000 }
+  }
+
+  // With a majority, it aims at a time that has as many votes as any.
   claim if @is_synchronized() {
     every time: Int {
       votes_for(replies, time) <= votes_for(replies, (@reading + @correction) / nanos_per_milli)
@@ -103,7 +119,11 @@ pub fn ServerClock.hear(edit self, replies: [Span], asked: Size) {
   }
 
   @agreement = find_agreement(replies, asked)
-  found = @agreement else return
+  found = @agreement else {
+    for reply in replies { @bounds = @bounds.widened_to(in_nanos(reply)) }
+    return
+  }
+
   correction = found.best.middle() * nanos_per_milli - @reading
   @bounds = in_nanos(found.possible)
   @slew = min(correction.abs().ceil_div(settling_time), max_slew)

@@ -30,6 +30,27 @@ test "without a majority the uncertainty grows by 5 ms a second, until one retur
   expect (clock.is_synchronized(), clock.uncertainty()) == (true, 10)
 }
 
+test "a split vote widens the range just enough for every reply, and never narrows it" {
+  (replies, range) = each<(List<Span>, Span)>(
+    ([], Span(-100, 100)),
+    ([Span(-5, 5)], Span(-100, 100)),
+    ([Span(90, 130)], Span(-100, 130)),
+    ([Span(700, 900), Span(-400, -300), Span(600, 800)], Span(-400, 900)),
+  )
+  var clock = ServerClock(0, 2000)
+  clock.hear(around_zero, 3)
+  clock.hear(replies, 4)
+  expect (clock.is_synchronized(), clock.possible()) == (false, range)
+}
+
+test "a split vote doesn't steer the clock, which finishes the correction that it had" {
+  var clock = ServerClock(1000, 2000)
+  clock.hear(around_zero, 3)
+  clock.hear([Span(5000, 5100), Span(7000, 7100)], 2)
+  clock.tick(25 * second)
+  expect (clock.stamp(), clock.speed_change()) == (25_000, 0)
+}
+
 test "the possible range is rounded outward" {
   var clock = ServerClock(-10, 0)
   clock.tick(1000)

@@ -10,6 +10,14 @@ pub fn Span.new(earliest: Int, latest: Int) -> Span {
 
 pub fn Span.has(self, time: Int) -> Bool { @earliest <= time <= @latest }
 
+pub spec fn Span.covers(self, other: Span) -> Bool {
+  @earliest <= other.earliest and other.latest <= @latest
+}
+
+pub fn Span.widened_to(self, other: Span) -> Span {
+  Span(min(@earliest, other.earliest), max(@latest, other.latest))
+}
+
 pub spec fn Span.is_within(self, reach: Int, time: Int) -> Bool {
   time - reach <= @earliest and @latest <= time + reach
 }

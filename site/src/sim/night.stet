@@ -251,8 +251,12 @@ fn do_what_is_due(
 
   claim are_mostly_lying(conditions) or misleads_none(old stations, stations)
   claim every i, station in stations {
-    (now % poll_interval == 0 and station.server.clock.is_synchronized())
-      or station.server.clock.bounds == (old stations)[i].server.clock.bounds
+    (clock, before) = (station.server.clock, (old stations)[i].server.clock)
+    if now % poll_interval == 0 {
+      clock.is_synchronized() or clock.bounds.covers(before.bounds)
+    } else {
+      clock.bounds == before.bounds
+    }
   }
 
   if now % poll_interval == 0 { poll(edit stations, conditions, now, edit log) }

@@ -21,10 +21,10 @@ test "lag leaves in doubt the filings from half a second before midnight to a se
 }
 
 test "a blackout costs certainty, but wrongs nobody" {
-  // By midnight the ranges reach about 1.3 s either way from clocks that have drifted by +0.64,
-  // -0.85 and +0.21 s. That leaves three filings in doubt at Civil and at Criminal, and two at
+  // By midnight the ranges reach about 1.35 s either way from clocks that have drifted by +0.64,
+  // -0.85 and +0.21 s. That leaves four filings in doubt at Civil, three at Criminal and two at
   // Appeals.
-  expect outcome(:blackout, []) == Tally { on_time: 8, uncertain: 8, late: 3, wrong: 0 }
+  expect outcome(:blackout, []) == Tally { on_time: 8, uncertain: 9, late: 2, wrong: 0 }
 }
 
 test "a conspiracy has the last second's four timely filings called late" {

@@ -98,7 +98,12 @@ pub fn Station.poll(edit self, conditions: [Condition]) {
   }
 
   claim if @server.clock.is_synchronized() and @server.is_misled { are_mostly_lying(conditions) }
-  claim if not @server.clock.is_synchronized() { @server.is_misled == old @server.is_misled }
+
+  // Without a majority it's never newly misled, and is put right by any reply with the true time.
+  claim if not @server.clock.is_synchronized() {
+    @server.is_misled
+      == (old @server.is_misled and votes_among(@last_poll.replies, @server.now) == 0)
+  }
 
   now = @server.now
 
@@ -142,6 +147,7 @@ pub spec fn Station.is_up_to_date(self, conditions: [Condition]) -> Bool {
   @has_replies_from(conditions)
     and @server.clock.is_synchronized() == @last_poll.has_majority()
     and (if @server.clock.is_synchronized() and @server.is_misled { are_mostly_lying(conditions) })
+    and (if @hears_the_truth(conditions) and @server.is_misled { are_mostly_lying(conditions) })
     and every reach: Int {
       if not @is_unplugged and are_mostly_honest(conditions, reach) { @is_guided_within(reach) }
     }

@@ -21,11 +21,16 @@ pub view Help(on.close) {
       </Topic>
       <Topic title="It takes a majority.">
         "Unless more than half of the sources agree, a server is unsynchronized, and its uncertainty grows by {crystal_tolerance} ms a second. "
+        "It steers for none of the replies, but widens its range to take them all in, and only a majority can narrow it again. "
         "A source that has vanished still counts, until you remove it."
       </Topic>
       <Topic title="The range decides, and not the stamp.">
-        "A filing could have arrived at any time that no majority rules out. It's late only if all of those are after midnight. "
-        "It can be miscalled only if more than half of the sources were lying when its server last found a majority."
+        "A filing could have arrived at any time in its server's range, which a majority sets to the times that it doesn't rule out. "
+        "It's late only if all of those are after midnight."
+      </Topic>
+      <Topic title="Only a majority of liars can mislead a server.">
+        "It can then miscall filings, until it hears an honest source while no more than half are lying. "
+        "A misled server that hears no honest source stays misled."
       </Topic>
       <p class="caption">
         "Drift, lag and corrections are far larger than in life, so that they show in a few minutes."
