@@ -107,6 +107,7 @@ These are only tested:
 - A server steers for the range with the most votes, but judges filings by the wider one that covers
   every time that no majority rules out. One small lie can pull the first off the true time, which
   could have a timely filing called late. A silent source rules out nothing.
+- The Result lane outlines the range that the last poll left, whether or not it found a majority.
 - The range decides a verdict, and not the stamp, which can be outside it during a correction or
   after a Jump.
 - A false majority does fool a server, and losing that majority isn't enough: a misled server that

@@ -49,6 +49,30 @@ test "the result and the votes are drawn from the bars above them" {
   expect percent_of(tab, "#votes .needed", "bottom") == 60.0
 }
 
+test "a split vote outlines the range that the poll left, with nothing to steer for" {
+  tab = open_drill("Conspiracy")
+  go_to(tab, -30_000)
+  expect tab.count(css("#result .best")) == 1
+  tab.click("Remove: Public pool")
+  expect ends_of(tab, "#result .possible") == (-208.0, 1351.0)
+  expect tab.count(css("#result .best")) == 0
+
+  // Like the bars above it, the outline stays as it was until the next poll.
+  go_to(tab, -28_100)
+  expect ends_of(tab, "#result .possible") == (-208.0, 1351.0)
+}
+
+test "a poll with no replies outlines the range that the server already had" {
+  tab = open_drill("Calm night")
+  (from, to) = ends_of(tab, "#result .possible")
+  tab.click("Unplug: Civil")
+  expect ends_of(tab, "#result .possible") == (from, to)
+
+  // Civil's crystal gains 3 ms a second, so the ends move by -2.015 and +8.015 ms a second.
+  go_to(tab, -80_000)
+  expect ends_of(tab, "#result .possible") == (from - 202.0, to + 802.0)
+}
+
 test "a small lie passes for agreement, and the page says so" {
   tab = open_drill("Calm night")
   tab.type("Size of lie: Roof GPS", "200")

@@ -54,15 +54,19 @@ pub data Station {
   key office: Office,
   server: Server,
   last_poll: Poll,
+  // The range that its last poll left it with, which the console outlines.
+  outlined: Span,
   is_unplugged: Bool = false,
   history: List<Sample> = [],
 }
 
 pub fn Station.new(office: Office, now: Int) -> Station {
+  server = Server(now, office.boot_offset, office.drift)
   Station {
     office,
-    server: Server(now, office.boot_offset, office.drift),
+    server,
     last_poll: Poll { at: now, asked: 0, replies: Source.all.map(_ => none) },
+    outlined: server.clock.possible(),
   }
 }
 
@@ -88,6 +92,7 @@ pub fn Station.poll(edit self, conditions: [Condition]) {
   claim @server.clock.reading == old @server.clock.reading
   claim @server.now == old @server.now and @server.filings == old @server.filings
   claim @office == old @office and @is_unplugged == old @is_unplugged
+  claim @outlined == @server.clock.possible()
 
   // While most of the sources in use answer honestly, nothing that the rest do can mislead it or
   // make it vaguer than an honest reply. If it had been misled, it's put right.
@@ -118,6 +123,7 @@ pub fn Station.poll(edit self, conditions: [Condition]) {
   }
 
   @server.hear(@last_poll.heard(), @last_poll.asked)
+  @outlined = @server.clock.possible()
 
   prove if not @is_unplugged {
     votes_against(@last_poll.replies, now) <= count_lying(conditions)

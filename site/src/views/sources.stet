@@ -136,12 +136,12 @@ view ResultLane(station: Station) {
   <div id="result" class="lane">
     <div class="name">"Result"</div>
     <div class="track">
+      <Bar
+        class="possible"
+        span={station.outlined.relative_to(station.last_poll.at)}
+        scale={around_truth}
+      />
       if station.server.clock.agreement is some(found) {
-        <Bar
-          class="possible"
-          span={found.possible.relative_to(station.last_poll.at)}
-          scale={around_truth}
-        />
         <Bar class="best" span={found.best.relative_to(station.last_poll.at)} scale={around_truth}/>
       }
     </div>
