@@ -79,6 +79,23 @@ test "a small lie passes for agreement, and the page says so" {
   expect finding(tab).starts_with("5 of 5 sources agree. A lie is pulling Civil off course")
 }
 
+test "an honest source that a small lie edges out of the best range is only unconfirmed" {
+  tab = open_drill("Calm night")
+  go_to(tab, -30_000)
+  tab.type("Size of lie: National lab", "-300")
+  expect standings(tab) == "Unconfirmed, Agrees, Agrees, Agrees, Agrees"
+}
+
+test "two liars who win a tie get no honest source rejected" {
+  tab = open_drill("Calm night")
+  go_to(tab, -30_000)
+  tab.type("Size of lie: State network", "-450")
+  tab.type("Size of lie: Longwave radio", "-450")
+  expect standings(tab) == "Unconfirmed, Unconfirmed, Agrees, Agrees, Agrees"
+  tab.click(role(:button, "Appeals"))
+  expect standings(tab) == "Agrees, Agrees, Rejected, Rejected, Agrees"
+}
+
 test "removing dead sources brings back a majority, and restoring one loses it" {
   tab = open_drill("Blackout")
   expect standings(tab) == "Unconfirmed, No reply, No reply, Unconfirmed, No reply"
