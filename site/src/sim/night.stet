@@ -85,6 +85,11 @@ pub fn Night.new() -> Night {
 }
 
 pub fn Night.standing_of(self, source: Source, office: Office) -> Standing {
+  // It takes a majority of liars to have an honest source rejected.
+  claim if result == :rejected and @conditions[Int(source)].lie == 0 {
+    are_mostly_lying(@conditions)
+  }
+
   @stations[Int(office)].standing_of(source, @conditions[Int(source)])
 }
 
