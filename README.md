@@ -80,6 +80,9 @@ These are proved, for every input:
   in use answer honestly, a server that's plugged in is synchronized and miscalls no new filing,
   whatever the others say and whatever happened earlier. It calls a filing uncertain only within
   1.34 s of midnight, or 0.44 s if the honest sources that don't lag are a majority by themselves.
+- **An honest source is never "Rejected",** unless more than half of the sources in use are lying. A
+  source is rejected exactly when the last poll found a majority and its reply lies wholly outside
+  the range that the poll left. To touch an end is to be inside.
 - **A fault or a repair takes effect on the source or the server that it names.** It's remembered
   for a replay, and drops none of your moves up to that moment.
 
@@ -90,8 +93,8 @@ These are only tested:
 
 - That the best range is the whole overlap, and the earlier one in a tie. The sweep is compared with
   counting the votes at every time.
-- How soon a correction is finished, each source's own margin, and which sources are shown as
-  rejected.
+- How soon a correction is finished, each source's own margin, and which of the sources that aren't
+  rejected are "Agrees" and which "Unconfirmed".
 - That a fault changes no other setting, and that a drill's faults and filings come when they're
   due.
 - That a rewind replays the night exactly. Generated moves and rewinds are compared with running
@@ -107,6 +110,8 @@ These are only tested:
 - A server steers for the range with the most votes, but judges filings by the wider one that covers
   every time that no majority rules out. One small lie can pull the first off the true time, which
   could have a timely filing called late. A silent source rules out nothing.
+- A source "Agrees" if it voted for the range that's steered for. Any other that replied and isn't
+  rejected is "Unconfirmed", as they all are when there's no majority.
 - The Result lane outlines the range that the last poll left, whether or not it found a majority.
 - The range decides a verdict, and not the stamp, which can be outside it during a correction or
   after a Jump.

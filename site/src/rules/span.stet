@@ -10,6 +10,12 @@ pub fn Span.new(earliest: Int, latest: Int) -> Span {
 
 pub fn Span.has(self, time: Int) -> Bool { @earliest <= time <= @latest }
 
+pub fn Span.overlaps(self, other: Span) -> Bool {
+  claim result == (any time: Int { @has(time) and other.has(time) })
+
+  @earliest <= other.latest and other.earliest <= @latest
+}
+
 pub spec fn Span.covers(self, other: Span) -> Bool {
   @earliest <= other.earliest and other.latest <= @latest
 }

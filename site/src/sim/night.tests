@@ -84,7 +84,7 @@ test "whatever is done, no clock goes back, and only a lie can mislead one" (
   }
 }
 
-test "the sources shown as agreeing are those that vote for the best range" (
+test "sources that vote for the best range agree, and those outside the possible one are rejected" (
   actions: List<Action>,
 ) {
   var night = Night()
@@ -100,7 +100,10 @@ test "the sources shown as agreeing are those that vote for the best range" (
     for i, reply in station.last_poll.replies {
       range = reply else continue
       is_apart = range.latest < found.best.earliest or found.best.latest < range.earliest
-      expect standings(night)[i] == if is_apart { Standing.rejected } else { Standing.agrees }
+      is_outside = range.latest < found.possible.earliest or found.possible.latest < range.earliest
+      expect (standings(night)[i] == :agrees) == not is_apart
+      expect (standings(night)[i] == :rejected) == is_outside
+      expect (standings(night)[i] == :unconfirmed) == (is_apart and not is_outside)
     }
   }
 }

@@ -154,6 +154,7 @@ pub spec fn Station.is_up_to_date(self, conditions: [Condition]) -> Bool {
     and @server.clock.is_synchronized() == @last_poll.has_majority()
     and (if @server.clock.is_synchronized() and @server.is_misled { are_mostly_lying(conditions) })
     and (if @hears_the_truth(conditions) and @server.is_misled { are_mostly_lying(conditions) })
+    and (@server.is_misled or @outlined.has(@last_poll.at))
     and every reach: Int {
       if not @is_unplugged and are_mostly_honest(conditions, reach) { @is_guided_within(reach) }
     }
@@ -192,10 +193,16 @@ pub fn Station.sample(self) -> Sample {
 }
 
 pub fn Station.standing_of(self, source: Source, condition: Condition) -> Standing {
+  // A source is rejected just when a majority was found, and its reply misses the outlined range.
+  claim if not condition.is_removed and @last_poll.replies[Int(source)] is some(range) {
+    (result == :rejected) == (@server.clock.is_synchronized() and not range.overlaps(@outlined))
+  }
+
   if condition.is_removed { return :removed }
   reply = @last_poll.replies[Int(source)] else return :silent
   agreement = @server.clock.agreement else return :unconfirmed
-  if reply.has(agreement.best.middle()) { :agrees } else { :rejected }
+  if not reply.overlaps(@outlined) { return :rejected }
+  if reply.has(agreement.best.middle()) { :agrees } else { :unconfirmed }
 }
 
 // Every honest source votes for the true time, and against any that's out of its reach.

@@ -13,7 +13,8 @@ pub view Help(on.close) {
       </header>
       <Topic title="Sources vote.">
         "Every {poll_interval / 1000} seconds, each server asks its sources for the time, and each replies with a range. "
-        "Marzullo's algorithm finds where the most ranges overlap, and a source that misses that place is rejected."
+        "Marzullo's algorithm finds where the most ranges overlap, and if a majority meets there, those sources agree. "
+        "A source is rejected only if its reply is wholly outside the outlined range. Any other that replied is unconfirmed."
       </Topic>
       <Topic title="Clocks are never set back.">
         "A server closes the gap by running up to {max_slew / 10}% fast or slow. "
