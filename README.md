@@ -10,27 +10,6 @@ experimental, and has only been tried in Chromium.
     stet test
     stet prove
 
-## Open questions
-
-The brief doesn't settle these. The first three let a timely filing be called late.
-
-1. **Should a server go on trusting a range that its sources now dispute?** In Conspiracy, remove one
-   liar at 23:59:30. The vote is two against two, and the servers are unsynchronized, but they still
-   miscall four filings. They could instead widen their ranges to cover both sides.
-2. **Should a server believe a majority that contradicts its own clock?** In Conspiracy its range
-   leaps by 1.2 s, which no drift could explain. It could instead call filings uncertain until the
-   technician accepts the leap.
-3. **Should one source be enough?** In One liar, remove the four honest sources, and four filings are
-   miscalled. A server could instead need two or three to synchronize.
-4. **Should a tie count as agreement?** If the state network and the radio both lie by −0.45 s, they
-   can tie with the honest three and win by being earlier, so two honest sources show as rejected.
-   The verdicts stay right. A tie could instead go to the range that's nearer the clock.
-5. **Should "Uncertainty" cover the clock's reading?** It's half the range's width, so after a Jump
-   a card can say ±0.2 s of a reading that's a second off. Measured from the reading, it could
-   shrink while a server is unsynchronized, which the brief forbids.
-6. **Should your moves be harder to lose?** A reload or "Start this drill over" drops them all, and
-   any move after a rewind drops the later ones, with no undo. They could be saved, with an Undo.
-
 ## Using it
 
 - **Pick a drill.** Each is the same 19 filings with different faults. The night plays by itself,
@@ -106,15 +85,21 @@ These are only tested:
 
 - A filing at exactly 00:00:00.000 is on time.
 - A majority is more than half of the sources that haven't been removed, so a silent one counts
-  against it. With one source left, that one is believed.
+  against it. One source is enough: with one left, it's believed, and the page warns that there's
+  none to check it.
+- A majority is believed even when it moves the time by more than any drift could.
 - A server steers for the range with the most votes, but judges filings by the wider one that covers
   every time that no majority rules out. One small lie can pull the first off the true time, which
-  could have a timely filing called late. A silent source rules out nothing.
+  could have a timely filing called late. A silent source rules out nothing. If two ranges tie for
+  the most votes, it steers for the earlier.
 - A source "Agrees" if it voted for the range that's steered for. Any other that replied and isn't
   rejected is "Unconfirmed", as they all are when there's no majority.
 - The Result lane outlines the range that the last poll left, whether or not it found a majority.
 - The range decides a verdict, and not the stamp, which can be outside it during a correction or
-  after a Jump.
+  after a Jump. "Uncertainty" is half the range's width, wherever the reading is.
+- While a reading is outside its range, the card says how far ahead of or behind the nearer end it
+  is, without shifting any control. A receipt says the same of its stamp, and that the range
+  decides. Both measure in the whole milliseconds that a receipt shows, and say nothing at an end.
 - A false majority does fool a server, and losing that majority isn't enough: a misled server that
   hears no honest source stays misled, unless its range happens to widen over the true time. The
   page marks the verdicts that this makes wrong as miscalled, and a repair doesn't revise them.
@@ -122,7 +107,7 @@ These are only tested:
   and corrections are far larger than in life, so that they show in a few minutes.
 - The logbook lists a drag of a slider where it ended, and wherever it stood when a filing came.
 - Winding back runs the night again from its start. Your later moves are played again, until you
-  make a new one, which drops them. Nothing is kept after a reload.
+  make a new one, which drops them. Moves aren't saved, so a reload loses them, and there's no undo.
 
 ## The code
 
