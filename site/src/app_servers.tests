@@ -9,6 +9,9 @@ fn figure(tab: BrowserTab, office: Str, position: Int) -> Int {
   text.replace("−", "-").replace(".", "").replace(" s", "").to_int() else panic("not a number")
 }
 
+// What each card says of a reading that's outside its range.
+fn overshoots(tab: BrowserTab) -> List<Text> { tab.texts(css(".servers .overshoot")) }
+
 test "each card shows its own clock as it boots, and which way it's correcting" {
   tab = open_drill("Calm night")
   go_to(tab, -240_000)
@@ -71,4 +74,41 @@ test "an unplugged server hears nothing, and drifts at the rate that's set" {
   expect figure(tab, "criminal", 1) == before + 200
   tab.click("Unplug: Criminal")
   expect tab.texts(css(".servers .status")) == List.filled(3, "Synchronized")
+}
+
+test "a card says how far its reading is outside its range, and nothing while it's inside" {
+  tab = open_drill("Calm night")
+  go_to(tab, -240_000)
+  expect overshoots(tab)[1] == "It reads 0.600 s behind its range."
+  go_to(tab, -30_000)
+  expect overshoots(tab) == ["", "", ""]
+  tab.click("Jump: Civil")
+  expect tab.texts(css("#server-civil dd"))[0] == "±0.180 s"
+  expect overshoots(tab) == ["It reads 0.845 s ahead of its range.", "", ""]
+}
+
+test "a server that's put right reads ahead of its range until it has slowed to it" {
+  tab = open_drill("Conspiracy")
+  go_to(tab, -30_000)
+  tab.click("Remove: Public pool")
+  go_to(tab, -20_000)
+  expect overshoots(tab)[0] == ""
+  tab.click("Remove: State network")
+  expect overshoots(tab)[0] == "It reads 1.100 s ahead of its range."
+  go_to(tab, 20_000)
+  expect overshoots(tab)[0] == ""
+}
+
+test "a reading that leaves its range shifts no control" {
+  tab = open_drill("Calm night")
+  controls = ["Jump: Civil", "File now: Appeals", "Lie: Roof GPS"]
+  for width in [360, 896, 1280] {
+    tab.resize(width, 2400)
+    tab.click("Start this drill over")
+    expect overshoots(tab)[0] == ""
+    before = controls.map(name => tab.bounding_box(name))
+    tab.click("Jump: Civil")
+    expect overshoots(tab)[0].ends_with("ahead of its range.")
+    expect controls.map(name => tab.bounding_box(name)) == before
+  }
 }

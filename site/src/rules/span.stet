@@ -40,5 +40,14 @@ pub fn Span.middle(self) -> Int {
   @earliest + @width() / 2
 }
 
+// How far a time is after this range, or before it if the result is negative.
+pub fn Span.overshoot(self, time: Int) -> Int {
+  claim (result == 0) == @has(time)
+  claim if time > @latest { result == time - @latest }
+  claim if time < @earliest { result == time - @earliest }
+
+  time - time.clamp(@earliest, @latest)
+}
+
 // The same range, counted from `origin`.
 pub fn Span.relative_to(self, origin: Int) -> Span { Span(@earliest - origin, @latest - origin) }

@@ -7,6 +7,7 @@ import ./toggle { Toggle }
 
 pub view ServerCard(station: Station, reach: Int) {
   live clock = station.server.clock
+  live overshoot = @clock.possible().overshoot(@clock.stamp())
 
   <section
     id="server-{station.office.name}"
@@ -27,6 +28,9 @@ pub view ServerCard(station: Station, reach: Int) {
       <div><dt>"Really off by"</dt><dd>{format.offset(station.server.error())}</dd></div>
       <div><dt>"Correction"</dt><dd>{speed_text(@clock.speed_change())}</dd></div>
     </dl>
+    <p class="overshoot caption">
+      if @overshoot != 0 { "It reads {format.lead(@overshoot)} its range." }
+    </p>
     <DriftChart name={station.office.label} history={station.history} reach={reach}/>
     <Controls station={station}/>
   </section>
