@@ -113,11 +113,27 @@ test "a receipt gives a filing's times, and draws them" {
   expect percent_of(tab, "dialog .arrival", "left") == 42.692
 }
 
-test "a stamp after midnight doesn't make a filing late" {
+test "a stamp after midnight doesn't make a filing late, and its receipt says why" {
   tab = open_drill("Runaway clock")
   go_to(tab, 0)
   tab.click("State v. Okafor: On time")
-  expect tab.texts(css("dialog dd"))[0].starts_with("00:00:00.")
+  expect tab.texts(css("dialog dd"))
+    == ["00:00:00.155", "23:59:59.620", "23:59:59.395", "23:59:59.852"]
+  expect tab.texts(css("dialog .overshoot"))
+    == ["The stamp is 0.303 s ahead of the range, and the range decides."]
+  tab.click("Close")
+  tab.click("Hale v. Meridian Bank: Uncertain")
+  expect tab.is_visible("Filing 13, taken by Civil") and tab.count(css("dialog .overshoot")) == 0
+}
+
+test "a receipt still says that its stamp was behind the range, once the clock has caught up" {
+  tab = open_drill("Calm night")
+  go_to(tab, -240_000)
+  tab.click("File now: Criminal")
+  go_to(tab, -30_000)
+  tab.click("Your filing: On time")
+  expect tab.texts(css("dialog .overshoot"))
+    == ["The stamp is 0.600 s behind the range, and the range decides."]
 }
 
 test "your own filing gets the stamp that its server shows" {

@@ -27,7 +27,8 @@ pub view Help(on.close) {
       </Topic>
       <Topic title="The range decides, and not the stamp.">
         "A filing could have arrived at any time in its server's range, which a majority sets to the times that it doesn't rule out. "
-        "It's late only if all of those are after midnight."
+        "It's late only if all of those are after midnight. "
+        "Uncertainty is half the range's width. A reading or a stamp can be outside the range, and its card or receipt then says how far."
       </Topic>
       <Topic title="Only a majority of liars can mislead a server.">
         "It can then miscall filings, until it hears an honest source while no more than half are lying. "

@@ -16,4 +16,5 @@ h2 { color: var(--ivory); font-size: 1.35rem }
 dl { display: grid; grid-template-columns: 1fr 1fr; gap: 0.6rem; margin: 0 }
 dd { margin: 0; font-size: 1.05rem }
 .reason { text-wrap: balance }
+.overshoot { color: var(--doubt) }
 .miscalled { color: var(--wrong) }

@@ -9,6 +9,7 @@ import ./marks { Axis }
 
 pub view ReceiptDialog(receipt: Receipt, on.close) {
   live filing = receipt.filing
+  live overshoot = @filing.possible.overshoot(@filing.stamp)
 
   <dialog.Dialog aria-label="Receipt" on.close={on.close()}>
     <div class="stack called-{@filing.verdict().name}">
@@ -33,6 +34,11 @@ pub view ReceiptDialog(receipt: Receipt, on.close) {
         <Time label="Latest possible" time={@filing.possible.latest}/>
       </dl>
       <p class="reason">{reason(@filing)}</p>
+      if @overshoot != 0 {
+        <p class="overshoot">
+          "The stamp is {format.lead(@overshoot)} the range, and the range decides."
+        </p>
+      }
       if receipt.is_wrong() {
         <p class="miscalled">
           "That verdict is wrong. A false majority of sources had misled the server."
