@@ -61,7 +61,8 @@ These are proved, for every input:
   1.34 s of midnight, or 0.44 s if the honest sources that don't lag are a majority by themselves.
 - **An honest source is never "Rejected",** unless more than half of the sources in use are lying. A
   source is rejected exactly when the last poll found a majority and its reply lies wholly outside
-  the range that the poll left. To touch an end is to be inside.
+  the outlined range, which each poll sets to the range that it leaves. To touch an end is to be
+  inside.
 - **A fault or a repair takes effect on the source or the server that it names.** It's remembered
   for a replay, and drops none of your moves up to that moment.
 
@@ -88,10 +89,10 @@ These are only tested:
   against it. One source is enough: with one left, it's believed, and the page warns that there's
   none to check it.
 - A majority is believed even when it moves the time by more than any drift could.
-- A server steers for the range with the most votes, but judges filings by the wider one that covers
-  every time that no majority rules out. One small lie can pull the first off the true time, which
-  could have a timely filing called late. A silent source rules out nothing. If two ranges tie for
-  the most votes, it steers for the earlier.
+- With a majority, a server steers for the range with the most votes, or the earlier one in a tie,
+  but judges filings by the wider one that covers every time that no majority rules out. One small
+  lie can pull the first off the true time, which could have a timely filing called late. A silent
+  source rules out nothing.
 - A source "Agrees" if it voted for the range that's steered for. Any other that replied and isn't
   rejected is "Unconfirmed", as they all are when there's no majority.
 - The Result lane outlines the range that the last poll left, whether or not it found a majority.

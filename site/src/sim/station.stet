@@ -131,6 +131,11 @@ pub fn Station.poll(edit self, conditions: [Condition]) {
     only_liars_deny(conditions, @last_poll.replies, now)
   }
 
+  // An honest source that it hears votes for the true time.
+  prove if @hears_the_truth(conditions) { votes_among(@last_poll.replies, now) > 0 } by {
+    honest_sources_decide(conditions, @last_poll.replies, now, 1300, now)
+  }
+
   // Only the sources that answer can vote.
   prove every time: Int {
     votes_among(@last_poll.replies, time)
@@ -194,9 +199,11 @@ pub fn Station.sample(self) -> Sample {
 
 pub fn Station.standing_of(self, source: Source, condition: Condition) -> Standing {
   // A source is rejected just when a majority was found, and its reply misses the outlined range.
-  claim if not condition.is_removed and @last_poll.replies[Int(source)] is some(range) {
-    (result == :rejected) == (@server.clock.is_synchronized() and not range.overlaps(@outlined))
-  }
+  claim (result == :rejected)
+    == (not condition.is_removed
+      and @server.clock.is_synchronized()
+      and @last_poll.replies[Int(source)] is some(range)
+      and not range.overlaps(@outlined))
 
   if condition.is_removed { return :removed }
   reply = @last_poll.replies[Int(source)] else return :silent
