@@ -21,6 +21,34 @@ experimental, and has only been tried in Chromium.
   "File now" adds one of your own.
 - **Wind the night back** and try something else. "How it works" explains the rest, and lists the keys.
 
+## Reviews and the report
+
+A repaired server knows the time again, and how long ago each filing came, so it can review its
+verdicts. "Review verdicts" (R) works at any time, and the night's end suggests it while filings are
+uncertain or miscalled. It's a move like the others, but it doesn't poll. Each synchronized server
+reviews all its filings so far. An unsynchronized one is skipped, and its filings stay as they stood.
+
+A server *looks back* by carrying its present range back to the filing. For each second that its
+crystal has counted since, the earliest end goes back 1.005 s and the latest 0.995 s, and then it
+rounds outward to milliseconds. Corrections and Jumps don't count, and it never uses the true time.
+
+- If the look back overlaps or touches the filing's first range, the reviewed range is their overlap.
+- If not, the filing is "Contradicted", and the look back is believed alone.
+- But where that would make late a filing that was first called on time, the reviewed range
+  stretches over both, so it's contradicted and uncertain.
+
+The usual rule gives the reviewed range its verdict, and those two then stand everywhere on the page.
+Each review starts afresh from the first range and replaces the last, so a bad one can be put right.
+
+Reviews have limits:
+
+- **A misled server reviews wrongly,** and can miscall a filing whose first verdict was fair.
+- **A false first range that overlaps the look back goes unnoticed.** The look back widens by 10 ms
+  for each second, so a prompt review settles more, and notices more.
+
+"Download report" saves a CSV file for the clerk, with a row for every filing so far, by number,
+whatever the docket is showing. It leaves out the true times and who was miscalled.
+
 ## The rules
 
 These are proved, for every input:
