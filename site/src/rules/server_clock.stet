@@ -24,11 +24,15 @@ pub type ServerClock {
   pub readonly correction: Int = 0,
   pub readonly slew: Slew = 0,
   pub readonly agreement: Agreement? = none,
+  // The microseconds that its crystal has counted since it started.
+  pub readonly count: Int = 0,
 }
   claim @correction == 0 or @slew > 0
   // Only time and the Jump fault move the reading, and nothing moves it back.
   claim every method except [tick, jump_ahead] { @reading == old @reading }
   claim every method { @reading >= old @reading }
+  // No correction or jump is counted.
+  claim every method except [tick] { @count == old @count }
   // Only a poll can synchronize it, or make it surer of the time.
   claim every method except [hear] {
     @agreement == old @agreement and not is_wider(old @bounds, @bounds)
@@ -49,6 +53,7 @@ pub fn ServerClock.new(time: Int, error: Size) -> ServerClock {
 // Moves on by the microseconds that the crystal has counted.
 pub fn ServerClock.tick(edit self, counted: Size) {
   spec nominal = counted * 1000
+  claim @count == old @count + counted
 
   // It runs forward, within 5% of its crystal's speed.
   claim 95 * nominal <= 100 * (@reading - old @reading) <= 105 * nominal
@@ -66,6 +71,7 @@ pub fn ServerClock.tick(edit self, counted: Size) {
   adjustment = @correction.clamp(-counted * @slew, counted * @slew)
   @reading += counted * nanos_per_micro + adjustment
   @correction -= adjustment
+  @count += counted
   @bounds = Span(
     @bounds.earliest + counted * (nanos_per_micro - crystal_tolerance),
     @bounds.latest + counted * (nanos_per_micro + crystal_tolerance),
@@ -163,7 +169,26 @@ pub fn ServerClock.possible(self) -> Span {
   claim 0 <= @bounds.earliest - result.earliest * 1_000_000 < 1_000_000
   claim 0 <= result.latest * 1_000_000 - @bounds.latest < 1_000_000
 
-  Span(@bounds.earliest.floor_div(nanos_per_milli), @bounds.latest.ceil_div(nanos_per_milli))
+  in_millis(@bounds)
+}
+
+// What the time could have been when its crystal had counted `count`, going by its bounds now.
+pub fn ServerClock.look_back(self, count: Int) -> Span {
+  require count <= @count
+
+  // For each second since, the earliest end goes back 1.005 s and the latest 0.995 s. Rounding
+  // outward then adds less than a millisecond at each.
+  spec since = @count - count
+  claim 0 <= @bounds.earliest - 1005 * since - result.earliest * 1_000_000 < 1_000_000
+  claim 0 <= result.latest * 1_000_000 - (@bounds.latest - 995 * since) < 1_000_000
+
+  counted = @count - count
+  in_millis(
+    Span(
+      @bounds.earliest - counted * (nanos_per_micro + crystal_tolerance),
+      @bounds.latest - counted * (nanos_per_micro - crystal_tolerance),
+    )
+  )
 }
 
 // How far the true time may be from the middle of the bounds, in milliseconds.
@@ -182,6 +207,11 @@ pub spec fn ServerClock.allows(self, time: Int) -> Bool {
 
 fn in_nanos(span: Span) -> Span {
   Span(span.earliest * nanos_per_milli, span.latest * nanos_per_milli)
+}
+
+// Rounds outward.
+fn in_millis(span: Span) -> Span {
+  Span(span.earliest.floor_div(nanos_per_milli), span.latest.ceil_div(nanos_per_milli))
 }
 
 pub spec fn is_wider(a: Span, b: Span) -> Bool { a.latest - a.earliest > b.latest - b.earliest }

@@ -66,3 +66,28 @@ test "two ticks do what one long one does" (offset: i16, first: u32, then: u32) 
   once.tick(Int(first) + then)
   expect once == twice
 }
+
+test "a look back spreads by 5 ms a second each way, and is rounded outward only at the end" {
+  var clock = ServerClock(0, 2000)
+  clock.tick(20 * second)
+  clock.hear(around_zero, 3)
+  expect clock.look_back(20 * second) == Span(-100, 100)
+  expect clock.look_back(0) == Span(-20_200, -19_800)
+
+  // The bounds are now -99.5025 to 100.5025 ms, and go back by 0.5025 and 0.4975 ms.
+  clock.tick(500)
+  expect clock.look_back(20 * second) == Span(-101, 101)
+
+  // From the rounded bounds, -100 to 101 ms, this would end at 101.
+  clock.hear(around_zero, 3)
+  clock.tick(100)
+  expect clock.look_back(20 * second) == Span(-101, 100)
+}
+
+test "a look back counts neither a correction nor a jump" {
+  var clock = ServerClock(1000, 2000)
+  clock.hear(around_zero, 3)
+  clock.tick(10 * second)
+  clock.jump_ahead(1000)
+  expect clock.look_back(0) == Span(-200, 200)
+}
