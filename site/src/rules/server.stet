@@ -1,6 +1,7 @@
 // A court server, as the simulation sees it: its clock, the true time that the clock can't see, and
 // the filings that it has stamped.
 import ./marzullo { is_ruled_out, majority_of, votes_for }
+import ./review { Review, review_of }
 import ./server_clock { ServerClock, is_wider }
 import ./span { Span }
 import ./verdict { Verdict, judge }
@@ -19,11 +20,14 @@ pub data Filing {
   stamp: Int,
   possible: Span,
   was_synchronized: Bool,
+  // What its server's crystal had counted when it came, which a review looks back to.
+  count: Int,
   // Only the simulation knows these: when it truly arrived, and whether its server was misled then.
   arrived: Int,
   was_misled: Bool = false,
 }
 
+// Its first verdict, whatever a review says later.
 pub fn Filing.verdict(self) -> Verdict {
   claim (result == :late) == (@possible.earliest > 0)
   claim (result == :on_time) == (@possible.latest <= 0)
@@ -36,6 +40,21 @@ pub spec fn Filing.is_called_fairly(self) -> Bool {
   @verdict() != if @arrived <= 0 { Verdict.late } else { Verdict.on_time }
 }
 
+// The same, of the verdict that this range would give it.
+pub spec fn Filing.is_called_fairly_by(self, range: Span) -> Bool {
+  if @arrived <= 0 { range.earliest <= 0 } else { range.latest > 0 }
+}
+
+// What a filer can count on from a review, given whether the server that made it was misled.
+pub spec fn Filing.is_safe_with(self, review: Review, was_misled: Bool) -> Bool {
+  range = review.possible
+  (if @verdict() == :on_time { judge(range) != :late })
+    and (if not was_misled and @is_called_fairly() { @is_called_fairly_by(range) })
+    and if not was_misled and not @was_misled {
+      range.has(@arrived) and @possible.covers(range) and not review.is_contradicted
+    }
+}
+
 pub type Server {
   pub readonly now: Int,
   pub readonly clock: ServerClock,
@@ -44,18 +63,32 @@ pub type Server {
   // Whether, the last time that it synchronized, a majority of its sources ruled out the true time,
   // and no reply since has held it.
   pub readonly is_misled: Bool = false,
+  // Its last review of each filing that it had by then, in the same order, and whether it was
+  // misled when it made them.
+  pub readonly reviews: List<Review> = [],
+  pub readonly was_misled_at_review: Bool = false,
 }
   // Its stamps never run backward.
   claim every later in 0..@filings.size {
     every earlier in 0..later { @filings[earlier].stamp <= @filings[later].stamp }
   }
   claim every filing in @filings { filing.stamp <= @clock.stamp() }
-  // Only a filing that it took while misled can be miscalled.
+  // Only a filing that it took while misled can be miscalled at first.
   claim every filing in @filings {
     filing.was_misled or (filing.possible.has(filing.arrived) and filing.is_called_fairly())
   }
   claim @is_misled or @clock.allows(@now)
-  // A filing is never changed or dropped once it's stamped, so no verdict is ever revised.
+  // Its crystal has timed each filing's age to within 5 ms a second.
+  claim every filing in @filings {
+    counted = @clock.count - filing.count
+    995 * counted <= (@now - filing.arrived) * 1_000_000 <= 1005 * counted
+  }
+  claim @reviews.size <= @filings.size
+  claim every i, review in @reviews { @filings[i].is_safe_with(review, @was_misled_at_review) }
+  claim every method except [review] {
+    @reviews == old @reviews and @was_misled_at_review == old @was_misled_at_review
+  }
+  // A filing is never changed or dropped once it's stamped, so it keeps its first verdict.
   claim every method { keeps_filings(old @filings, @filings) }
   // Only time and the Jump fault move its clock, and nothing moves it back.
   claim every method except [run_for, jump_ahead] { @clock.reading == old @clock.reading }
@@ -120,6 +153,7 @@ pub fn Server.stamp_filing(edit self, number: Int) {
   claim @filings.last()?.possible == @clock.possible()
   claim @filings.last()?.was_synchronized == @clock.is_synchronized()
   claim @filings.last()?.was_misled == @is_misled and @filings.last()?.number == number
+  claim @filings.last()?.count == @clock.count
   claim @clock == old @clock
 
   @filings.push(Filing {
@@ -127,9 +161,38 @@ pub fn Server.stamp_filing(edit self, number: Int) {
     stamp: @clock.stamp(),
     possible: @clock.possible(),
     was_synchronized: @clock.is_synchronized(),
+    count: @clock.count,
     arrived: @now,
     was_misled: @is_misled,
   })
+}
+
+// Reviews all its filings afresh, unless it's unsynchronized.
+pub fn Server.review(edit self) {
+  claim @is_review_of(old self)
+
+  if not @clock.is_synchronized() { return }
+  @reviews = @filings.map(filing => review_of(filing.possible, @clock.look_back(filing.count)))
+  @was_misled_at_review = @is_misled
+}
+
+// It's that server with new reviews and no other change, or just the same if that was
+// unsynchronized.
+pub spec fn Server.is_review_of(self, before: Server) -> Bool {
+  if not before.clock.is_synchronized() { return self == before }
+  @has_just_reviewed()
+    and (@now, @drift, @is_misled) == (before.now, before.drift, before.is_misled)
+    and @clock == before.clock
+    and @filings == before.filings
+}
+
+// Every filing's review is of its first range and a look back from now.
+pub spec fn Server.has_just_reviewed(self) -> Bool {
+  @was_misled_at_review == @is_misled
+    and @reviews.size == @filings.size
+    and every i, filing in @filings {
+      @reviews[i] == review_of(filing.possible, @clock.look_back(filing.count))
+    }
 }
 
 // It's synchronized with the true time, and its range reaches no more than this from it.

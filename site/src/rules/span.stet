@@ -24,6 +24,12 @@ pub fn Span.widened_to(self, other: Span) -> Span {
   Span(min(@earliest, other.earliest), max(@latest, other.latest))
 }
 
+pub fn Span.narrowed_to(self, other: Span) -> Span {
+  require @overlaps(other)
+
+  Span(max(@earliest, other.earliest), min(@latest, other.latest))
+}
+
 pub spec fn Span.is_within(self, reach: Int, time: Int) -> Bool {
   time - reach <= @earliest and @latest <= time + reach
 }

@@ -1,7 +1,7 @@
 import ../rules/span { Span }
 
 fn reason_for(possible: Span) -> Text {
-  reason(Filing { number: 1, stamp: 0, possible, was_synchronized: true, arrived: 0 })
+  reason(Filing { number: 1, stamp: 0, possible, was_synchronized: true, count: 0, arrived: 0 })
 }
 
 test "a reason quotes the ends of the range that decided it" {
