@@ -1,8 +1,10 @@
 // A second look at when a filing arrived, once its server may know the time better.
 import ./span { Span }
-import ./verdict { judge }
+import ./verdict { Verdict, judge }
 
 pub data Review { possible: Span, is_contradicted: Bool }
+
+pub fn Review.verdict(self) -> Verdict { judge(@possible) }
 
 // Weighs a filing's first range against its server's look back.
 pub fn review_of(first: Span, look_back: Span) -> Review {

@@ -48,7 +48,7 @@ pub spec fn Filing.is_called_fairly_by(self, range: Span) -> Bool {
 // What a filer can count on from a review, given whether the server that made it was misled.
 pub spec fn Filing.is_safe_with(self, review: Review, was_misled: Bool) -> Bool {
   range = review.possible
-  (if @verdict() == :on_time { judge(range) != :late })
+  (if @verdict() == :on_time { review.verdict() != :late })
     and (if not was_misled and @is_called_fairly() { @is_called_fairly_by(range) })
     and if not was_misled and not @was_misled {
       range.has(@arrived) and @possible.covers(range) and not review.is_contradicted

@@ -1,6 +1,7 @@
 // The whole court through one night. Nothing here is left to chance or to the frame rate, so the
 // same actions at the same times always give the same night.
 import ../rules/server { Drift, Filing, keeps_filings }
+import ./review_summary { ReviewSummary, summarize_review }
 import ./source { Condition, Lie, Source, are_mostly_honest, are_mostly_lying }
 import ./station { Office, Standing, Station, poll_interval }
 
@@ -20,8 +21,14 @@ pub type Action =
   | set_drift(Office, Drift)
   | jump(Office)
   | file(Office, title: Text)
+  | review
 
-pub type Event = did(Action) | lost_majority(List<Office>) | found_majority(List<Office>)
+pub type Event =
+  | did(Action)
+  | reviewed(ReviewSummary)
+  | lost_majority(List<Office>)
+  | found_majority(List<Office>)
+
 pub data LogEntry { at: Int, event: Event }
 
 pub type Night {
@@ -67,6 +74,11 @@ pub spec fn carries_on(before: [Station], after: [Station]) -> Bool {
   }
 }
 
+spec fn keeps_reviews(before: [Station], after: [Station]) -> Bool {
+  after.size == before.size
+    and every i, station in before { after[i].server.reviews == station.server.reviews }
+}
+
 spec fn misleads_none(before: [Station], after: [Station]) -> Bool {
   after.size == before.size
     and every i, station in before { station.server.is_misled or not after[i].server.is_misled }
@@ -95,6 +107,7 @@ pub fn Night.standing_of(self, source: Source, office: Office) -> Standing {
 
 pub fn Night.run_to(edit self, time: Int) {
   claim @now == max(old @now, time)
+  claim keeps_reviews(old @stations, @stations)
 
   // Polls and all, each clock runs at 94.6% to 105.5% of the true speed.
   claim every i, station in @stations {
@@ -190,6 +203,16 @@ pub fn Night.apply(edit self, action: Action) {
       and if station.hears_the_truth(@conditions) { filing.is_called_fairly() }
   }
 
+  // A review doesn't poll, and changes nothing about a server but its reviews.
+  claim if action is :review {
+    @conditions == old @conditions and every i, station in @stations {
+      station.server.is_review_of((old @stations)[i].server)
+        and station.last_poll == (old @stations)[i].last_poll
+    }
+  }
+
+  claim action is :review or keeps_reviews(old @stations, @stations)
+
   match action {
     :set_lie(source, lie) | :drag_lie(source, lie) => @conditions[Int(source)].lie = lie
     :set_lagging(source, is_on) => @conditions[Int(source)].is_lagging = is_on
@@ -202,6 +225,11 @@ pub fn Night.apply(edit self, action: Action) {
       @titles.push(title)
       @stations[Int(office)].server.stamp_filing(@titles.size)
     }
+    :review => {
+      for edit station in @stations { station.server.review() }
+      @log.push(LogEntry { at: @now, event: :reviewed(summarize_review(@stations)) })
+      return
+    }
   }
 
   @log.push(LogEntry { at: @now, event: :did(action) })
@@ -211,8 +239,8 @@ pub fn Night.apply(edit self, action: Action) {
   poll(edit @stations, @conditions, @now, edit @log)
 }
 
-// What the action sets has that setting, or its server has just stamped a filing. A jump leaves
-// nothing to tell it by.
+// What the action sets has that setting, or its server has just stamped a filing, or those that can
+// have just reviewed. A jump leaves nothing to tell it by.
 pub spec fn Night.reflects(self, action: Action) -> Bool {
   match action {
     :set_lie(source, lie) | :drag_lie(source, lie) => @conditions[Int(source)].lie == lie
@@ -223,6 +251,9 @@ pub spec fn Night.reflects(self, action: Action) -> Bool {
     :set_drift(office, drift) => @stations[Int(office)].server.drift == drift
     :jump(_) => true
     :file(office, _) => @stations[Int(office)].server.filings.last()?.arrived == @now
+    :review => every station in @stations {
+      if station.server.clock.is_synchronized() { station.server.has_just_reviewed() }
+    }
   }
 }
 

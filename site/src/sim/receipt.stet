@@ -1,14 +1,33 @@
 // The night's filings, gathered from all the servers and added up.
+import ../rules/review { Review }
 import ../rules/server { Filing }
+import ../rules/span { Span }
+import ../rules/verdict { Verdict, judge }
 import ./night { Night }
 import ./station { Office }
 
-pub data Receipt { title: Text, office: Office, filing: Filing }
+pub data Receipt { title: Text, office: Office, filing: Filing, review: Review? }
+
+// The range that stands.
+pub fn Receipt.possible(self) -> Span {
+  claim result == if @review is some(review) { review.possible } else { @filing.possible }
+
+  @review?.possible else @filing.possible
+}
+
+// The verdict that stands.
+pub fn Receipt.verdict(self) -> Verdict {
+  claim (result == :late) == (@possible().earliest > 0)
+  claim (result == :on_time) == (@possible().latest <= 0)
+
+  judge(@possible())
+}
 
 pub fn Receipt.is_wrong(self) -> Bool {
-  claim result == not @filing.is_called_fairly()
+  claim result == not @filing.is_called_fairly_by(@possible())
+  claim if @review is none { result == not @filing.is_called_fairly() }
 
-  @filing.verdict().is_wrong_for(@filing.arrived)
+  @verdict().is_wrong_for(@filing.arrived)
 }
 
 // They're in the order that they truly arrived.
@@ -19,22 +38,43 @@ pub fn receipts_of(night: Night) -> List<Receipt> {
   }
 
   claim every station in night.stations {
-    every filing in station.server.filings {
+    every i, filing in station.server.filings {
       any receipt in result {
-        receipt.office == station.office and receipt.filing == filing
+        receipt.office == station.office
+          and receipt.filing == filing
+          and receipt.review == station.server.reviews.get(i)
       }
     }
   }
 
   claim result.size == night.stations.sum(station => station.server.filings.size)
 
+  // Whoever was told "on time" is never told "late".
+  claim every receipt in result {
+    if receipt.filing.verdict() == :on_time { receipt.verdict() != :late }
+  }
+
+  // Unless its server was misled when it last reviewed, a fair verdict stays fair. If it wasn't
+  // misled at the filing either, the range that stands holds the true time, and is within the
+  // first.
+  claim every receipt in result {
+    filing = receipt.filing
+    if not night.stations[Int(receipt.office)].server.was_misled_at_review {
+      (if filing.is_called_fairly() { not receipt.is_wrong() })
+        and if not filing.was_misled {
+          receipt.possible().has(filing.arrived) and filing.possible.covers(receipt.possible())
+        }
+    }
+  }
+
   var receipts = List<Receipt>()
   for station in night.stations {
-    for filing in station.server.filings {
+    for i, filing in station.server.filings {
       receipts.push(Receipt {
         title: night.titles[filing.number - 1],
         office: station.office,
         filing,
+        review: station.server.reviews.get(i),
       })
     }
   }
@@ -47,9 +87,9 @@ pub data Tally { on_time: Int, uncertain: Int, late: Int, wrong: Int }
 
 pub fn tally_of(receipts: [Receipt]) -> Tally {
   Tally {
-    on_time: receipts.count(receipt => receipt.filing.verdict() == :on_time),
-    uncertain: receipts.count(receipt => receipt.filing.verdict() == :uncertain),
-    late: receipts.count(receipt => receipt.filing.verdict() == :late),
+    on_time: receipts.count(receipt => receipt.verdict() == :on_time),
+    uncertain: receipts.count(receipt => receipt.verdict() == :uncertain),
+    late: receipts.count(receipt => receipt.verdict() == :late),
     wrong: receipts.count(receipt => receipt.is_wrong()),
   }
 }

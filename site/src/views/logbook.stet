@@ -75,6 +75,7 @@ fn is_one_drag(first: LogEntry, next: LogEntry) -> Bool {
 fn event_text(event: Event) -> Text {
   match event {
     :did(action) => action_text(action)
+    :reviewed(summary) => summary.text()
     :lost_majority(offices) => "Unsynchronized: {names(offices)}."
     :found_majority(offices) => "Synchronized: {names(offices)}."
   }
@@ -97,5 +98,6 @@ fn action_text(action: Action) -> Text {
     :set_drift(office, drift) => "{office.label} now drifts by {format.signed(drift)} ms/s."
     :jump(office) => "{office.label} jumps {format.length(jump_size)} ahead."
     :file(office, title) => "{title} reaches {office.label}."
+    :review => "The verdicts are reviewed."
   }
 }

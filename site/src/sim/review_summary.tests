@@ -1,0 +1,133 @@
+import ../rules/review { Review }
+import ../rules/span { Span }
+import ./drill { Drill }
+import ./night { Action, night_end }
+import ./receipt { Tally, receipts_of, tally_of }
+import ./replay { Replay }
+
+const repair: List<Action> = [:set_removed(:pool, true), :set_removed(:state, true)]
+
+// Makes these moves and then reviews, and returns what was logged of that.
+fn review_after(edit replay: Replay, moves: [Action]) -> ReviewSummary {
+  for move in moves { replay.act(move) }
+  replay.act(:review)
+  :reviewed(summary) =
+    replay.night.log[replay.night.log.size - 1].event else panic("the review wasn't logged")
+  summary
+}
+
+fn tally(replay: Replay) -> (Int, Int, Int, Int) {
+  Tally { on_time, uncertain, late, wrong } = tally_of(receipts_of(replay.night))
+  (on_time, uncertain, late, wrong)
+}
+
+fn review_for(replay: Replay, title: Str) -> Review? {
+  receipt =
+    receipts_of(replay.night).first_where(it => it.title == title) else panic("it wasn't filed")
+  receipt.review
+}
+
+fn count_contradicted(replay: Replay) -> Int {
+  receipts_of(replay.night).count(receipt => receipt.review?.is_contradicted == true)
+}
+
+test "a blackout's review skips every server, until it's repaired" {
+  var replay = Replay(:blackout, night_end)
+  expect review_after(edit replay, []) == ReviewSummary { skipped: Office.all, changed: 0 }
+  for move in repair {
+    expect tally(replay) == (8, 9, 2, 0)
+    replay.act(move)
+  }
+
+  expect tally(replay) == (8, 9, 2, 0)
+  expect review_after(edit replay, []) == ReviewSummary { skipped: [], changed: 6 }
+  expect tally(replay) == (11, 3, 5, 0) and count_contradicted(replay) == 0
+  expect review_for(replay, "Nakamura v. Fenwick")?.possible == Span(-1622, -929)
+  expect review_for(replay, "State v. Okafor")?.possible == Span(-682, 2)
+}
+
+test "a prompt review settles more, is wound back and replayed, and gives way to the next" {
+  var replay = Replay(:blackout, 5000)
+  expect review_after(edit replay, repair).changed == 7
+  replay.seek(night_end)
+  expect tally(replay) == (12, 2, 5, 0)
+  expect review_for(replay, "State v. Okafor")?.possible == Span(-696, -161)
+  expect review_for(replay, "Tardy v. Swift Freight") is none
+  replay.seek(4000)
+  expect tally(replay) == (8, 9, 1, 0)
+  replay.seek(night_end)
+  expect tally(replay) == (12, 2, 5, 0)
+  expect review_after(edit replay, []).changed == 6 and tally(replay) == (11, 3, 5, 0)
+}
+
+test "a jump doesn't move a look back, but a change of drift does" {
+  (moves, range) = each<(List<Action>, Span)>(
+    ([:jump(:civil)], Span(-1622, -929)),
+    ([:jump(:civil), :set_drift(:civil, -4)], Span(-1495, -804)),
+  )
+  var replay = Replay(:blackout, 2000)
+  for move in moves { replay.act(move) }
+  replay.seek(night_end)
+  _ = review_after(edit replay, repair)
+  expect review_for(replay, "Nakamura v. Fenwick")?.possible == range
+}
+
+test "a review undoes a conspiracy's miscalls, but doesn't notice an old false range" {
+  var replay = Replay(:conspiracy, night_end)
+  expect review_after(edit replay, repair) == ReviewSummary { skipped: [], changed: 6 }
+  expect tally(replay) == (12, 2, 5, 0)
+  expect review_for(replay, "State v. Okafor")
+    == Review { possible: Span(-486, -42), is_contradicted: true }
+  expect review_for(replay, "State v. Dunmore")
+    == Review { possible: Span(-185_671, -185_395), is_contradicted: false }
+  expect review_after(edit replay, [:set_unplugged(:civil, true)])
+    == ReviewSummary { skipped: [:civil], changed: 6 }
+  expect tally(replay) == (12, 2, 5, 0)
+}
+
+test "a server that's skipped keeps its miscalls" {
+  var replay = Replay(:conspiracy, night_end)
+  replay.act(:set_unplugged(:civil, true))
+  expect review_after(edit replay, repair) == ReviewSummary { skipped: [:civil], changed: 3 }
+  expect tally(replay) == (10, 2, 7, 2)
+}
+
+test "a misled review makes nobody late who was on time, and the next puts it right" {
+  lies: List<Action> = [:set_lie(:pool, 1200), :set_lie(:state, 1200), :set_lie(:lab, 1200)]
+  var replay = Replay(:calm, night_end)
+  _ = review_after(edit replay, lies)
+  expect tally(replay) == (8, 4, 7, 1)
+  expect review_for(replay, "Reyes v. Bright Dairy")
+    == Review { possible: Span(-749, 839), is_contradicted: true }
+  expect receipts_of(replay.night).filter(it => it.is_wrong()).map(it => it.title)
+    == ["Hale v. Meridian Bank"]
+  expect review_after(edit replay, [:set_lie(:pool, 0), :set_lie(:state, 0), :set_lie(:lab, 0)])
+    == ReviewSummary { skipped: [], changed: 0 }
+  expect tally(replay) == (12, 2, 5, 0) and count_contradicted(replay) == 0
+}
+
+type Steps = List<(u16, Action)> where it.size <= 8
+
+test "whatever was done, a review is logged truly and changes nothing but the reviews" (
+  drill: Drill,
+  steps: Steps,
+) {
+  var replay = Replay(drill, -2000)
+  for (pause, action) in steps {
+    replay.act(action)
+    replay.seek(replay.night.now + pause / 16)
+    before = copy replay.night
+    summary = review_after(edit replay, [])
+    receipts = receipts_of(replay.night)
+    expect summary.changed == receipts.count(it => it.verdict() != it.filing.verdict())
+    expect replay.night.log.size == before.log.size + 1
+    for i, station in replay.night.stations {
+      was = before.stations[i]
+      expect Station { ..station, server: was.server } == was
+      expect (station.server.clock, station.server.filings)
+        == (was.server.clock, was.server.filings)
+      expect summary.skipped.has(station.office) == not was.server.clock.is_synchronized()
+      if summary.skipped.has(station.office) { expect station == was }
+    }
+  }
+}
