@@ -1,10 +1,7 @@
-import test_tabs { BrowserTab, css, wait }
-import ./helpers { go_to, open_drill, percent_of, true_time }
+import test_tabs { css, wait }
+import ./helpers { go_to, open_drill, percent_of, tally, true_time }
 
 with test_tabs
-
-// On time, uncertain, late and miscalled.
-fn tally(tab: BrowserTab) -> Text { tab.texts(css("#verdicts dd")).join(" ") }
 
 test "filings are counted as they arrive" {
   tab = open_drill("Calm night")

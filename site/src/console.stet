@@ -5,6 +5,7 @@ import ./sim/drill { Drill }
 import ./sim/night { Action, night_end }
 import ./sim/receipt { Receipt, receipts_of }
 import ./sim/replay { Replay }
+import ./sim/review_summary { summarize_review }
 import ./sim/station { Office }
 
 // A drill opens a minute into its night, so that there's already something to see.
@@ -59,6 +60,11 @@ pub fn file_now(office: Office) {
   toasts.show(
     "{office.label} stamped it {format.to_milli(filing.stamp)}. {filing.verdict().label}."
   )
+}
+
+pub fn review() {
+  act(:review)
+  toasts.show(summarize_review(@replay.night.stations).text())
 }
 
 pub fn seek(time: Int) { @replay.seek(time) }

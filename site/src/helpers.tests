@@ -20,3 +20,12 @@ pub fn percent_of(tab: BrowserTab, selector: Str, property: Str) -> F64 {
   (_, some(rest)) = style.cut_text("{property}:") else panic("it doesn't set that")
   rest.cut('%').0.trim().to_float() else panic("that isn't a percentage")
 }
+
+// On time, uncertain, late and miscalled.
+pub fn tally(tab: BrowserTab) -> Text { tab.texts(css("#verdicts dd")).join(" ") }
+
+// Mends Blackout or Conspiracy.
+pub fn repair(tab: BrowserTab) {
+  tab.click("Remove: Public pool")
+  tab.click("Remove: State network")
+}

@@ -3,7 +3,7 @@ import widgets/shortcuts { Command }
 import ./console
 import ./sim/station { Office }
 
-pub type Shortcut = play_or_pause | step_back | go_to_rush | file(Office) | help
+pub type Shortcut = play_or_pause | step_back | go_to_rush | file(Office) | review | help
 
 pub const commands: List<Command<Shortcut>> = [
   Command { id: :play_or_pause, label: "Play or pause", keys: "p" },
@@ -12,6 +12,7 @@ pub const commands: List<Command<Shortcut>> = [
   Command { id: :file(:civil), label: "File with Civil", keys: "1" },
   Command { id: :file(:criminal), label: "File with Criminal", keys: "2" },
   Command { id: :file(:appeals), label: "File with Appeals", keys: "3" },
+  Command { id: :review, label: "Review verdicts", keys: "r" },
   Command { id: :help, label: "Show this help", keys: "?" },
 ]
 
@@ -21,6 +22,7 @@ pub fn run(shortcut: Shortcut) {
     :step_back => console.step_back()
     :go_to_rush => console.go_to_rush()
     :file(office) => console.file_now(office)
+    :review => console.review()
     :help => console.show(:help)
   }
 }

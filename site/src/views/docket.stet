@@ -23,8 +23,8 @@ fn entry_for(receipt: Receipt) -> Entry {
     title: receipt.title,
     server: receipt.office.label,
     stamp: receipt.filing.stamp,
-    earliest: receipt.filing.possible.earliest,
-    verdict: receipt.filing.verdict().label,
+    earliest: receipt.possible().earliest,
+    verdict: receipt.verdict().label,
     remark: if receipt.is_wrong() { "miscalled" } else { "" },
   }
 }
@@ -62,7 +62,7 @@ pub view Docket() {
 }
 
 view Cell(receipt: Receipt, field: Str, text: Str) {
-  live possible = receipt.filing.possible
+  live possible = receipt.possible()
 
   match field {
     "title" => <button class="link" on.click={console.show(:receipt(receipt))}>{text}</button>
@@ -70,7 +70,7 @@ view Cell(receipt: Receipt, field: Str, text: Str) {
     "earliest" => <span class="times digits">
       "{format.to_milli(@possible.earliest)} – {format.to_milli(@possible.latest)}"
     </span>
-    "verdict" => <span class="verdict called-{receipt.filing.verdict().name}">
+    "verdict" => <span class="verdict called-{receipt.verdict().name}">
       {text}
       if receipt.is_wrong() { <span class="miscalled">", miscalled"</span> }
     </span>

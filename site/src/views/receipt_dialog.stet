@@ -1,18 +1,19 @@
 // Why one filing was called as it was.
 import widgets/dialog
 import ../format
-import ../rules/server { Filing }
-import ../rules/verdict { deadline }
+import ../rules/span { Span }
+import ../rules/verdict { deadline, judge }
 import ../sim/receipt { Receipt }
 import ./filing_track { FilingTrack, around_midnight }
 import ./marks { Axis }
 
 pub view ReceiptDialog(receipt: Receipt, on.close) {
   live filing = receipt.filing
-  live overshoot = @filing.possible.overshoot(@filing.stamp)
+  live possible = receipt.possible()
+  live overshoot = @possible.overshoot(@filing.stamp)
 
   <dialog.Dialog aria-label="Receipt" on.close={on.close()}>
-    <div class="stack called-{@filing.verdict().name}">
+    <div class="stack called-{receipt.verdict().name}">
       <header>
         <hgroup>
           <h2>{receipt.title}</h2>
@@ -21,19 +22,19 @@ pub view ReceiptDialog(receipt: Receipt, on.close) {
             if not @filing.was_synchronized { " while unsynchronized" }
           </p>
         </hgroup>
-        <strong class="rubber-stamp">{@filing.verdict().label}</strong>
+        <strong class="rubber-stamp">{receipt.verdict().label}</strong>
       </header>
       <div>
-        <div class="picture"><FilingTrack filing={@filing}/></div>
+        <div class="picture"><FilingTrack receipt={receipt}/></div>
         <Axis scale={around_midnight} zero="00:00" reach={2}/>
       </div>
       <dl>
         <Time label="Stamped" time={@filing.stamp}/>
         <Time label="Truly arrived" time={@filing.arrived}/>
-        <Time label="Earliest possible" time={@filing.possible.earliest}/>
-        <Time label="Latest possible" time={@filing.possible.latest}/>
+        <Time label="Earliest possible" time={@possible.earliest}/>
+        <Time label="Latest possible" time={@possible.latest}/>
       </dl>
-      <p class="reason">{reason(@filing)}</p>
+      <p class="reason">{reason(@possible)}</p>
       if @overshoot != 0 {
         <p class="overshoot">
           "The stamp is {format.lead(@overshoot)} the range, and the range decides."
@@ -53,10 +54,10 @@ view Time(label: Str, time: Int) {
   <div><dt class="caption">{label}</dt><dd class="digits">{format.to_milli(time)}</dd></div>
 }
 
-fn reason(filing: Filing) -> Text {
-  from_earliest = format.length(filing.possible.earliest - deadline)
-  from_latest = format.length(filing.possible.latest - deadline)
-  match filing.verdict() {
+fn reason(possible: Span) -> Text {
+  from_earliest = format.length(possible.earliest - deadline)
+  from_latest = format.length(possible.latest - deadline)
+  match judge(possible) {
     :on_time => "Surely on time: even at its latest, it had {from_latest} to spare."
     :uncertain =>
       "Too close to call: it was anywhere from {from_earliest} early to {from_latest} late."

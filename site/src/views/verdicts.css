@@ -48,4 +48,6 @@ dd { margin: 0; color: var(--tone); font: 1.5rem / 1.1 var(--font-digits) }
   text-align: center;
 }
 
+.legend { margin: -0.4rem 0 0; text-align: end }
+#suggestion { margin: 0.3rem 0 0 }
 #outcome { margin: 0; color: var(--ivory) }

@@ -12,7 +12,7 @@ pub view Verdicts() {
   <section id="verdicts" class="panel">
     <header>
       <h2>"Verdicts"</h2>
-      <span class="caption">"Bar: possible times. Dot: true time."</span>
+      <button class="small" aria-keyshortcuts="R" on.click={console.review()}>"Review verdicts"</button>
     </header>
     <dl>
       <div class="called-on_time"><dt>"On time"</dt><dd>"{@tally.on_time}"</dd></div>
@@ -22,6 +22,7 @@ pub view Verdicts() {
     </dl>
     <div class="scroller"><Filings/></div>
     <div class="axis-row"><span></span><Axis scale={around_midnight} zero="00:00" reach={2}/></div>
+    <p class="legend caption">"Bar: possible times. Dot: true time."</p>
     if console.is_over { <Outcome tally={@tally}/> }
   </section>
 }
@@ -44,13 +45,13 @@ view FilingRow(receipt: Receipt) {
   <button
     class="plain filing"
     class.wrong={receipt.is_wrong()}
-    aria-label="{receipt.title}: {receipt.filing.verdict().label}{@remark}"
+    aria-label="{receipt.title}: {receipt.verdict().label}{@remark}"
     on.click={console.show(:receipt(receipt))}
   >
     <span class="title">
       if receipt.is_wrong() { "✕ {receipt.title}" } else { {receipt.title} }
     </span>
-    <FilingTrack filing={receipt.filing}/>
+    <FilingTrack receipt={receipt}/>
   </button>
 }
 
@@ -58,10 +59,17 @@ view Outcome(tally: Tally) {
   live drill = console.replay.drill
   live untouched = tally_of(receipts_of(Replay(@drill, night_end).night))
 
-  <p id="outcome" role="status">
-    "The night is over, with {summary(tally)}."
-    if not console.replay.moves.is_empty() { " Had you done nothing: {summary(@untouched)}." }
-  </p>
+  <div role="status">
+    <p id="outcome">
+      "The night is over, with {summary(tally)}."
+      if not console.replay.moves.is_empty() { " Had you done nothing: {summary(@untouched)}." }
+    </p>
+    if tally.uncertain > 0 or tally.wrong > 0 {
+      <p id="suggestion" class="muted">
+        "Repair any faults, and “Review verdicts” (R) may settle some of them."
+      </p>
+    }
+  </div>
 }
 
 fn summary(tally: Tally) -> Text {
