@@ -92,3 +92,71 @@ test "R does nothing in the docket's search, or while a receipt is open" {
   tab.press("r")
   expect tab.has_text(css("#log"), "Review")
 }
+
+test "a reviewed receipt gives both ranges and verdicts, and reasons from the one that stands" {
+  tab = open_at_end("Conspiracy")
+  repair(tab)
+  _ = review(tab)
+  tab.click("State v. Okafor: On time")
+  expect tab.texts(css("dialog dl > div")) == [
+    "Stamped 00:00:00.846",
+    "Truly arrived 23:59:59.620",
+    "First earliest 00:00:00.685",
+    "First latest 00:00:01.022",
+    "First verdict Late",
+    "Reviewed earliest 23:59:59.514",
+    "Reviewed latest 23:59:59.958",
+    "Reviewed verdict On time",
+  ]
+  expect tab.texts(css("dialog .rubber-stamp")) == ["On time"]
+  expect tab.texts(css("dialog .stack > p")) == [
+    "Contradicted. The server's look back misses the first range, and is believed alone.",
+    "Surely on time: even at its latest, it had 0.042 s to spare.",
+    "The stamp is 0.888 s ahead of the range, and the range decides.",
+  ]
+  tab.click("Close")
+  tab.click("State v. Dunmore: On time")
+  expect tab.texts(css("dialog dd"))[5..] == ["23:56:54.329", "23:56:54.605", "On time"]
+  expect tab.count(css("dialog .contradicted")) == 0
+}
+
+test "a receipt says why a misled review left a timely filing uncertain, or miscalled it" {
+  tab = open_at_end("Calm night")
+  for source in ["Public pool", "State network", "National lab"] { tab.click("Lie: {source}") }
+  _ = review(tab)
+  expect tally(tab) == "8 4 7 1"
+  tab.click("Reyes v. Bright Dairy: Uncertain")
+  expect tab.texts(css("dialog dd"))[4..]
+    == ["On time", "23:59:59.251", "00:00:00.839", "Uncertain"]
+  expect tab.has_text(css("dialog .contradicted"), "so the range stretches over both.")
+  tab.click("Close")
+  tab.click("Hale v. Meridian Bank: Late, miscalled")
+  expect tab.texts(css("dialog .verdict")) == ["Uncertain", "Late"]
+  expect tab.has_text(css("dialog"), "That verdict is wrong.")
+}
+
+test "only a reviewed lane shows its first range too" {
+  tab = open_drill("Blackout")
+  go_to(tab, 5000)
+  repair(tab)
+  expect tab.count(css(".filing .first")) == 0 and not tab.has_text(css(".legend"), "Faint")
+  _ = review(tab)
+  go_to(tab, 20_000)
+  expect tab.count(css(".filing .first")) == 18 and tab.has_text(css(".legend"), "Faint")
+  expect tab.count(css(".filing:last-child .first")) == 0
+
+  // State v. Okafor was from -2541 to 114 ms, and is now from -696 to -161.
+  for (bar, left, width) in [("first", 1.135, 51.057), ("range", 36.615, 10.289)] {
+    expect percent_of(tab, ".filing:nth-child(12) .{bar}", "left") == left
+    expect percent_of(tab, ".filing:nth-child(12) .{bar}", "width") == width
+  }
+}
+
+test "a reviewed receipt fits a phone" {
+  tab = open_at_end("Blackout")
+  repair(tab)
+  tab.press("r")
+  tab.resize(360, 800)
+  tab.click("State v. Okafor: Uncertain")
+  expect tab.is_visible("Reviewed verdict") and not tab.overflows_horizontally(css("dialog"))
+}

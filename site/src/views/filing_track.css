@@ -18,6 +18,14 @@
   background: color-mix(in srgb, var(--tone) 45%, transparent);
 }
 
+.first {
+  inset-block: 6%;
+  border: 1px dashed var(--muted-foreground);
+  border-radius: 4px;
+  background: color-mix(in srgb, var(--muted-foreground) 20%, transparent);
+  opacity: 0.55;
+}
+
 .arrival { width: 5px; height: 5px; border-radius: 50%; background: white }
 
 @media (prefers-reduced-motion: no-preference) {

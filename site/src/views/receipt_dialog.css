@@ -15,6 +15,9 @@ h2 { color: var(--ivory); font-size: 1.35rem }
 .picture { height: 2.2rem; margin-bottom: 0.2rem }
 dl { display: grid; grid-template-columns: 1fr 1fr; gap: 0.6rem; margin: 0 }
 dd { margin: 0; font-size: 1.05rem }
+.comparison { grid-auto-flow: column; grid-template-rows: repeat(3, auto) }
+.verdict { color: var(--tone) }
+.contradicted strong { color: var(--doubt) }
 .reason { text-wrap: balance }
 .overshoot { color: var(--doubt) }
 .miscalled { color: var(--wrong) }

@@ -1,6 +1,8 @@
 // Why one filing was called as it was.
 import widgets/dialog
 import ../format
+import ../rules/review { Review }
+import ../rules/server { Filing }
 import ../rules/span { Span }
 import ../rules/verdict { deadline, judge }
 import ../sim/receipt { Receipt }
@@ -31,9 +33,12 @@ pub view ReceiptDialog(receipt: Receipt, on.close) {
       <dl>
         <Time label="Stamped" time={@filing.stamp}/>
         <Time label="Truly arrived" time={@filing.arrived}/>
-        <Time label="Earliest possible" time={@possible.earliest}/>
-        <Time label="Latest possible" time={@possible.latest}/>
+        if receipt.review is none {
+          <Time label="Earliest possible" time={@possible.earliest}/>
+          <Time label="Latest possible" time={@possible.latest}/>
+        }
       </dl>
+      if receipt.review is some(review) { <Comparison filing={@filing} review={review}/> }
       <p class="reason">{reason(@possible)}</p>
       if @overshoot != 0 {
         <p class="overshoot">
@@ -48,6 +53,35 @@ pub view ReceiptDialog(receipt: Receipt, on.close) {
       <button on.click={on.close()}>"Close"</button>
     </div>
   </dialog.Dialog>
+}
+
+view Comparison(filing: Filing, review: Review) {
+  <dl class="comparison">
+    <Finding label="First" possible={filing.possible}/>
+    <Finding label="Reviewed" possible={review.possible}/>
+  </dl>
+  if review.is_contradicted {
+    <p class="contradicted">
+      <strong>"Contradicted. "</strong>
+
+      // Only a range that was stretched can overlap the one that it contradicts.
+      if review.possible.overlaps(filing.possible) {
+        "The server's look back would make this late, but the filer was told that it was on time, so the range stretches over both."
+      } else {
+        "The server's look back misses the first range, and is believed alone."
+      }
+    </p>
+  }
+}
+
+view Finding(label: Str, possible: Span) {
+  live verdict = judge(possible)
+
+  <Time label="{label} earliest" time={possible.earliest}/>
+  <Time label="{label} latest" time={possible.latest}/>
+  <div class="called-{@verdict.name}">
+    <dt class="caption">"{label} verdict"</dt><dd class="verdict">{@verdict.label}</dd>
+  </div>
 }
 
 view Time(label: Str, time: Int) {

@@ -22,7 +22,10 @@ pub view Verdicts() {
     </dl>
     <div class="scroller"><Filings/></div>
     <div class="axis-row"><span></span><Axis scale={around_midnight} zero="00:00" reach={2}/></div>
-    <p class="legend caption">"Bar: possible times. Dot: true time."</p>
+    <p class="legend caption">
+      "Bar: possible times. Dot: true time."
+      if console.receipts.any(receipt => receipt.review is not none) { " Faint: first range." }
+    </p>
     if console.is_over { <Outcome tally={@tally}/> }
   </section>
 }
