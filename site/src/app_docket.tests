@@ -1,5 +1,5 @@
 import test_tabs { css, role, wait }
-import ./helpers { go_to, open_drill }
+import ./helpers { go_to, open_drill, repair }
 
 with test_tabs
 
@@ -51,4 +51,31 @@ test "sorting by stamp follows the stamps, and not the true order" {
   expect tab.texts(css("#docket td .link"))[0] == "Hale v. Meridian Bank"
   tab.click(role(:button, "Stamped"))
   expect tab.texts(css("#docket td .link")).last() == "State v. Okafor"
+}
+
+test "the docket marks the verdicts that differ from their first, and filters for them" {
+  tab = open_drill("Conspiracy")
+  go_to(tab, 5000)
+  repair(tab)
+  tab.click("Review verdicts")
+  go_to(tab, 20_000)
+  expect tab.texts(css("#docket .verdict"))[4..8]
+    == ["Late", "Uncertain, changed", "Uncertain, changed", "On time, changed"]
+  tab.click("Filter by Review")
+  tab.click("Changed")
+  changed = tab.texts(css("#docket td .link"))
+  expect changed == [
+    "Voss v. City of Alder",
+    "Hale v. Meridian Bank",
+    "State v. Okafor",
+    "Reyes v. Bright Dairy",
+    "In re Calloway Mills",
+    "Nakamura v. Fenwick",
+  ]
+  for choice in ["Changed", "Not reviewed"] { tab.click(choice) }
+  expect tab.texts(css("#docket td .link")) == ["Tardy v. Swift Freight"]
+  tab.click("Not reviewed")
+  tab.type(css("#docket input[type=search]"), "changed")
+  wait(1s)
+  expect tab.texts(css("#docket td .link")) == changed
 }

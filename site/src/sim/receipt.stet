@@ -23,6 +23,8 @@ pub fn Receipt.verdict(self) -> Verdict {
   judge(@possible())
 }
 
+pub fn Receipt.is_changed(self) -> Bool { @verdict() != @filing.verdict() }
+
 pub fn Receipt.is_wrong(self) -> Bool {
   claim result == not @filing.is_called_fairly_by(@possible())
   claim if @review is none { result == not @filing.is_called_fairly() }

@@ -5,5 +5,6 @@
 .digits { font-size: 0.82rem }
 .times { color: var(--muted-foreground) }
 .verdict { color: var(--tone) }
+.changed { color: var(--sky) }
 .miscalled { color: var(--wrong) }
 .link { color: var(--ivory); text-decoration-color: var(--input); white-space: nowrap }

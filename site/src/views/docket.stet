@@ -1,9 +1,16 @@
 // The filings as a clerk would want them: in a table to search, sort and filter.
 import fields
-import extra/data_table { column }
+import extra/data_table { FilterOption, column }
 import ../console
 import ../format
 import ../sim/receipt { Receipt }
+
+// What a review has made of a filing's first verdict.
+table Revision | label: Str {
+  changed      | "Changed"
+  unchanged    | "Unchanged"
+  unreviewed   | "Not reviewed"
+}
 
 data Entry {
   number: Int,
@@ -12,7 +19,9 @@ data Entry {
   stamp: Int,
   earliest: Int,
   verdict: Text,
+  change: Text,
   remark: Text,
+  review: Text,
 }
 
 Entry is fields.Fields
@@ -25,8 +34,15 @@ fn entry_for(receipt: Receipt) -> Entry {
     stamp: receipt.filing.stamp,
     earliest: receipt.possible().earliest,
     verdict: receipt.verdict().label,
+    change: if receipt.is_changed() { "changed" } else { "" },
     remark: if receipt.is_wrong() { "miscalled" } else { "" },
+    review: revision_of(receipt).label,
   }
+}
+
+fn revision_of(receipt: Receipt) -> Revision {
+  if receipt.review is none { return :unreviewed }
+  if receipt.is_changed() { :changed } else { :unchanged }
 }
 
 pub view Docket() {
@@ -36,7 +52,14 @@ pub view Docket() {
     column("server", "Server", filter: true),
     column("stamp", "Stamped", searchable: false),
     column("earliest", "Possible times", searchable: false),
-    column("verdict", "Verdict", filter: true, cell_class: "card-top", also_shows: ["remark"]),
+    column("verdict", "Verdict", filter: true, cell_class: "card-top", also_shows: ["change", "remark"]),
+    column(
+      "review",
+      "Review",
+      options: Revision.all.map(it => FilterOption { value: it.label, label: it.label }),
+      hidden: true,
+      searchable: false,
+    ),
   ]
   live entries = console.receipts.map(entry_for)
   live table =
@@ -72,6 +95,7 @@ view Cell(receipt: Receipt, field: Str, text: Str) {
     </span>
     "verdict" => <span class="verdict called-{receipt.verdict().name}">
       {text}
+      if receipt.is_changed() { <span class="changed">", changed"</span> }
       if receipt.is_wrong() { <span class="miscalled">", miscalled"</span> }
     </span>
     else => "{text}"

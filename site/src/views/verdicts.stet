@@ -12,7 +12,9 @@ pub view Verdicts() {
   <section id="verdicts" class="panel">
     <header>
       <h2>"Verdicts"</h2>
-      <button class="small" aria-keyshortcuts="R" on.click={console.review()}>"Review verdicts"</button>
+      <button class="small" aria-keyshortcuts="R" on.click={console.review()}>
+        "Review verdicts"
+      </button>
     </header>
     <dl>
       <div class="called-on_time"><dt>"On time"</dt><dd>"{@tally.on_time}"</dd></div>
