@@ -1,8 +1,11 @@
 // The filings as a clerk would want them: in a table to search, sort and filter.
+import browser
 import fields
+import icons { Icon }
 import extra/data_table { FilterOption, column }
 import ../console
 import ../format
+import ../report { report_of }
 import ../sim/receipt { Receipt }
 
 // What a review has made of a filing's first verdict.
@@ -45,6 +48,10 @@ fn revision_of(receipt: Receipt) -> Revision {
   if receipt.is_changed() { :changed } else { :unchanged }
 }
 
+fn download_report() {
+  Files.download(File([report_of(console.receipts)], "filings-report.csv", type: "text/csv"))
+}
+
 pub view Docket() {
   live columns = [
     column("number", "No.", hidden: true, searchable: false),
@@ -66,7 +73,12 @@ pub view Docket() {
     data_table.table(@entries, entry => "{entry.number}", @columns, default_sort: "-number")
 
   <section id="docket" class="panel">
-    <header><h2>"Docket"</h2></header>
+    <header>
+      <h2>"Docket"</h2>
+      <button class="small" on.click={download_report()}>
+        <Icon name={icons.download}/>"Download report"
+      </button>
+    </header>
     <data_table.Toolbar table={@table}/>
     <data_table.Table
       table={@table}

@@ -1,0 +1,45 @@
+import test_tabs { BrowserTab, css, role }
+import ./helpers { go_to, open_drill, repair, tally }
+
+with test_tabs
+
+const header = "No.,Filing,Server,Stamped,First earliest,First latest,First verdict,Reviewed earliest,Reviewed latest,Contradicted,Verdict"
+
+fn download(tab: BrowserTab) -> List<Text> {
+  tab.click("Download report")
+  file = tab.downloads().last() else panic("nothing was downloaded")
+  expect file.name == "filings-report.csv"
+  file.text().lines().map(line => "{line}")
+}
+
+test "the report has every filing by number, whatever the docket is showing" {
+  tab = open_drill("Conspiracy")
+  go_to(tab, 20_000)
+  tab.click("Unplug: Civil")
+  repair(tab)
+  tab.click("Review verdicts")
+  expect tally(tab) == "10 2 7 2"
+  tab.click(role(:button, "Stamped"))
+  tab.click("Filter by Server")
+  tab.click(role(:checkbox, "Appeals"))
+  expect tab.count(css("#docket .stamp")) == 6
+  lines = download(tab)
+  expect lines.size == 20 and lines[0] == header
+  for number in 1..=19 { expect lines[number].starts_with("{number},") }
+  expect [lines[2], lines[11], lines[12]] == [
+    "2,In re Whitlock Estate,Appeals,23:56:32.867,23:56:32.712,23:56:33.002,On time,23:56:32.712,23:56:33.002,No,On time",
+    "11,Reyes v. Bright Dairy,Civil,00:00:00.696,00:00:00.529,00:00:00.864,Late,,,,Late",
+    "12,State v. Okafor,Criminal,00:00:00.846,00:00:00.685,00:00:01.022,Late,23:59:59.514,23:59:59.958,Yes,On time",
+  ]
+}
+
+test "before the first filing, the report is its header alone" {
+  tab = open_drill(
+    each("One liar", "Slow network", "Blackout", "Conspiracy", "Runaway clock", "Calm night")
+  )
+  go_to(tab, -240_000)
+  tab.click("Review verdicts")
+  expect download(tab) == [header]
+  tab.click("File now: Civil")
+  expect download(tab)[1].starts_with("1,Your filing,Civil,23:56:00.700,")
+}

@@ -1,0 +1,42 @@
+// The clerk's report. It leaves out the true times and who was miscalled, which a clerk can't know.
+import csv
+import ./format
+import ./sim/receipt { Receipt }
+
+const header: List<Text> = [
+  "No.",
+  "Filing",
+  "Server",
+  "Stamped",
+  "First earliest",
+  "First latest",
+  "First verdict",
+  "Reviewed earliest",
+  "Reviewed latest",
+  "Contradicted",
+  "Verdict",
+]
+
+pub fn report_of(receipts: [Receipt]) -> Text {
+  var writer = csv.Writer.for_people(',')
+  writer.write_row(header)
+  for receipt in receipts { writer.write_row(row_for(receipt)) }
+  writer.take_text()
+}
+
+fn row_for(receipt: Receipt) -> List<Text> {
+  (filing, review) = (receipt.filing, receipt.review)
+  [
+    "{filing.number}",
+    receipt.title,
+    receipt.office.label,
+    format.to_milli(filing.stamp),
+    format.to_milli(filing.possible.earliest),
+    format.to_milli(filing.possible.latest),
+    filing.verdict().label,
+    review.map(it => format.to_milli(it.possible.earliest)) else "",
+    review.map(it => format.to_milli(it.possible.latest)) else "",
+    review.map(it => if it.is_contradicted { "Yes" } else { "No" }) else "",
+    receipt.verdict().label,
+  ]
+}
