@@ -79,3 +79,33 @@ test "the docket marks the verdicts that differ from their first, and filters fo
   wait(1s)
   expect tab.texts(css("#docket td .link")) == changed
 }
+
+test "the docket says that it scrolls just while some of its rows are out of sight" {
+  tab = open_drill("Calm night")
+
+  // Nine rows fit a laptop's docket, but six don't fit a phone's, where each is a card.
+  for (width, time, scrolls) in [
+    (1280, 20_000, true),
+    (1280, -800, true),
+    (1280, -900, false),
+    (360, -30_000, true),
+    (360, -220_000, false),
+  ] {
+    tab.resize(width, 800)
+    go_to(tab, time)
+    expect (tab.bounding_box(css("#docket .more")).height > 0.0) == scrolls
+  }
+}
+
+test "a verdict that's both changed and miscalled doesn't push the docket sideways" {
+  tab = open_drill("Calm night")
+  go_to(tab, 20_000)
+  for source in ["Public pool", "State network", "National lab"] { tab.click("Lie: {source}") }
+  tab.click("Review verdicts")
+  expect tab.texts(css("#docket .verdict"))[6] == "Late, changed, miscalled"
+  for width in [360, 900, 1280] {
+    tab.resize(width, 800)
+    expect not tab.overflows_horizontally(css("#docket .rows"))
+    expect not tab.overflows_horizontally(css("html"))
+  }
+}

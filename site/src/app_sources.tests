@@ -148,3 +148,17 @@ test "a handle stays under the mouse while the night plays" {
   tab.pointer_up()
   expect tab.value("Size of lie: Roof GPS") == "-1000" and standings(tab).starts_with("Rejected")
 }
+
+test "a bar or an outline shows which of its ends run off the axis" {
+  tab = open_drill("Blackout")
+  expect tab.count(css("#sources .runs-before, #sources .runs-after")) == 0
+  go_to(tab, 20_000)
+  expect (tab.count(css("#result .runs-before")), tab.count(css("#result .runs-after"))) == (0, 1)
+  tab.click("Lag: Longwave radio")
+  tab.type("Size of lie: Longwave radio", "-1500")
+  for lane in ["#source-radio", "#votes", "#result"] {
+    expect tab.count(css("{lane} .runs-before")) == 1
+  }
+
+  expect tab.count(css("#source-radio .runs-after, #source-gps .runs-before")) == 0
+}

@@ -162,3 +162,13 @@ test "each lane has its verdict's color, and a distant filing gives its least la
     == [8, 9, 2]
   expect tab.texts(css("#verdicts .after")) == ["7 s over →"]
 }
+
+test "a filing's range shows that it runs off the axis, in its lane and on its receipt" {
+  tab = open_drill("Blackout")
+  go_to(tab, 20_000)
+  expect tab.texts(css(".filing:has(.runs-before) .title")) == ["Quill Press v. Ames"]
+  expect tab.texts(css(".filing:has(.runs-after) .title"))
+    == ["Iyer v. Stonebridge", "In re Juniper Trust"]
+  tab.click("Iyer v. Stonebridge: Uncertain")
+  expect tab.count(css("dialog .runs-after")) == 1
+}

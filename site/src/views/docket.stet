@@ -59,7 +59,9 @@ pub view Docket() {
     column("server", "Server", filter: true),
     column("stamp", "Stamped", searchable: false),
     column("earliest", "Possible times", searchable: false),
-    column("verdict", "Verdict", filter: true, cell_class: "card-top", also_shows: ["change", "remark"]),
+    column("verdict", "Verdict", filter: true, cell_class: "card-top", also_shows: [
+      "change", "remark",
+    ]),
     column(
       "review",
       "Review",
@@ -80,18 +82,23 @@ pub view Docket() {
       </button>
     </header>
     <data_table.Toolbar table={@table}/>
-    <data_table.Table
-      table={@table}
-      class="rows"
-      label="Docket"
-      empty="Nothing has been filed yet."
-    >
-      view cell(entry, field) {
-        if console.receipts.get(entry.number - 1) is some(receipt) {
-          <Cell receipt={receipt} field={field} text={@table.cell_text(entry, field)}/>
+    <div class="frame">
+      <data_table.Table
+        table={@table}
+        class="rows"
+        label="Docket"
+        empty="Nothing has been filed yet."
+      >
+        view cell(entry, field) {
+          if console.receipts.get(entry.number - 1) is some(receipt) {
+            <Cell receipt={receipt} field={field} text={@table.cell_text(entry, field)}/>
+          }
         }
-      }
-    </data_table.Table>
+      </data_table.Table>
+      <div class="gauge" aria-hidden="true">
+        <p class="more caption"><Icon name={icons.arrow_up_down}/>"Scroll the list to see the rest."</p>
+      </div>
+    </div>
     <data_table.Footer table={@table}/>
   </section>
 }

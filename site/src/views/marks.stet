@@ -3,9 +3,12 @@ import ../format
 import ../rules/span { Span }
 import ./scale { Scale }
 
+// An end that runs off the axis is left open, with an arrowhead.
 pub view Bar(span: Span, scale: Scale, ...span) {
   <span
     class="bar"
+    class.runs-before={span.earliest < scale.from}
+    class.runs-after={span.latest > scale.to}
     style.left="{scale.percent(span.earliest)}%"
     style.width="{(scale.percent(span.latest) - scale.percent(span.earliest)).round_to(3)}%"
     ...
