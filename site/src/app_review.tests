@@ -160,3 +160,11 @@ test "a reviewed receipt fits a phone" {
   tab.click("State v. Okafor: Uncertain")
   expect tab.is_visible("Reviewed verdict") and not tab.overflows_horizontally(css("dialog"))
 }
+
+test "the help explains reviews and their limits, and lists the key" {
+  tab = open_drill("Calm night")
+  tab.click("How it works")
+  for words in ["A misled server reviews wrongly", "goes unnoticed", "Review verdicts"] {
+    expect tab.has_text(css("dialog"), words)
+  }
+}

@@ -34,7 +34,18 @@ pub view Help(on.close) {
         "It can then miscall filings, until it hears an honest source while no more than half are lying. "
         "A misled server that hears no honest source stays misled."
       </Topic>
+      <Topic title="A repaired server can review its verdicts.">
+        "Each synchronized server looks back from its present range by what its crystal has counted since a filing, give or take {crystal_tolerance} ms a second, and keeps the overlap with the first range. "
+        "If there's none, the filing is contradicted, and the look back is believed alone. "
+        "But a filing that was first called on time is never made late: its range stretches over both, and it's uncertain. "
+        "An unsynchronized server is skipped. Each review starts afresh from the first range, and replaces the last."
+      </Topic>
+      <Topic title="A review has limits.">
+        "A misled server reviews wrongly, so repair it and review again. "
+        "A false first range that overlaps the look back goes unnoticed, which is likelier the longer you wait."
+      </Topic>
       <p class="caption">
+        "An arrowhead on a bar means that it goes on past the axis. "
         "Drift, lag and corrections are far larger than in life, so that they show in a few minutes."
       </p>
       <shortcuts.Sheet commands={keys.commands}/>
