@@ -19,6 +19,7 @@ experimental, and has only been tried in Chromium.
 - **Remove sources** that are dead or false, and watch the vote change.
 - **Read the verdicts.** Choose a filing to see why it was called on time, uncertain or late.
   "File now" adds one of your own.
+- **Review the verdicts** after a repair, and download the clerk's report.
 - **Wind the night back** and try something else. "How it works" explains the rest, and lists the keys.
 
 ## Reviews and the report
@@ -51,13 +52,14 @@ whatever the docket is showing. It leaves out the true times and who was miscall
 
 ## The rules
 
-These are proved, for every input:
+These are proved, for every input. In this first list, a filing's range and verdict are its first
+ones.
 
 - **A server's stamps never run backward.** No filing has an earlier stamp than one that the same
   server took before it.
-- **A filing keeps the stamp and the range that its server had when it arrived,** so a verdict is
-  never revised. Only winding the night back or starting it over undoes a filing. The receipts are
-  those filings, with none left out or changed.
+- **A filing keeps the stamp and the range that its server had when it arrived,** and so its first
+  verdict. Only winding the night back or starting it over undoes a filing. The receipts are those
+  filings, each with its last review, and with none left out or changed.
 - **Marzullo's algorithm finds a range with the most votes,** and the clock aims at a time that has
   that many.
 - **Corrections are gentle.** No poll, fault or repair moves a clock, apart from the Jump fault,
@@ -94,8 +96,20 @@ These are proved, for every input:
 - **A fault or a repair takes effect on the source or the server that it names.** It's remembered
   for a replay, and drops none of your moves up to that moment.
 
-The proofs stop at sim/, so none covers console.stet or what the views draw. They're about calls
-that return: overflows and indexes that aren't proved safe are checked at run time, and would panic.
+And these are proved of reviews:
+
+- **A server that isn't misled when it reviews never miscalls a filing whose first verdict was
+  fair.** If it wasn't misled at the filing either, the reviewed range holds the true time, lies
+  within the first, and isn't contradicted.
+- **A filing that was first called on time is never called late,** even by a misled server.
+- **A review changes no clock, no stamp, and no first range or verdict,** and doesn't poll.
+- **Each synchronized server reviews all its filings afresh,** with just the look back and the three
+  cases given above, and the usual rule gives the verdict. An unsynchronized one is left as it was.
+  No other move changes a review, and nor does time passing. It's remembered for a replay.
+
+The proofs stop at sim/, so none covers console.stet, the report or what the views draw. They're
+about calls that return: overflows and indexes that aren't proved safe are checked at run time, and
+would panic.
 
 These are only tested:
 
@@ -108,6 +122,7 @@ These are only tested:
 - That a rewind replays the night exactly. Generated moves and rewinds are compared with running
   the night from its start in one go.
 - The receipts' order and titles.
+- What a review says of who was skipped and how many verdicts differ, and all that's in the report.
 - All that the page shows and does: its figures, tallies, bars, charts, docket, logbook and controls.
 
 ## Where the brief was silent
@@ -131,7 +146,13 @@ These are only tested:
   decides. Both measure in the whole milliseconds that a receipt shows, and say nothing at an end.
 - A false majority does fool a server, and losing that majority isn't enough: a misled server that
   hears no honest source stays misled, unless its range happens to widen over the true time. The
-  page marks the verdicts that this makes wrong as miscalled, and a repair doesn't revise them.
+  page marks the verdicts that this makes wrong as miscalled, and only a review revises them.
+- Only a first verdict of "on time" is protected. One that a review gave can be made late by the next.
+- A review's count of the verdicts that differ is for the whole docket, so it includes those that a
+  skipped server changed earlier. The docket marks them "changed", and its Review filter finds them.
+- The report is filings-report.csv, and its lines end in CR LF.
+- A bar or an outline that runs off its axis has an open end with an arrowhead. A first range that's
+  wholly off the axis is just a faint arrowhead. The docket says that it scrolls whenever it does.
 - Servers poll every 4 seconds, and at once after any fault or repair. Drift (up to 4 ms a second)
   and corrections are far larger than in life, so that they show in a few minutes.
 - The logbook lists a drag of a slider where it ended, and wherever it stood when a filing came.
@@ -140,8 +161,8 @@ These are only tested:
 
 ## The code
 
-In site/src, rules/ has the algorithm, the clock and the verdict, sim/ has the sources and the night,
-console.stet has the page's state, and views/ draws it.
+In site/src, rules/ has the algorithm, the clock, the verdict and the review, and sim/ has the sources
+and the night. report.stet writes the report, console.stet has the page's state, and views/ draws it.
 
 The page uses Stet's look, icons, tabs, dialogs, toasts, tooltips, shortcuts and data table. It
 leaves out extra/zoomable, since the diagrams are read on scales that they share, and extra/panes,

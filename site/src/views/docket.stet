@@ -96,7 +96,9 @@ pub view Docket() {
         }
       </data_table.Table>
       <div class="gauge" aria-hidden="true">
-        <p class="more caption"><Icon name={icons.arrow_up_down}/>"Scroll the list to see the rest."</p>
+        <p class="more caption">
+          <Icon name={icons.arrow_up_down}/>"Scroll the list to see the rest."
+        </p>
       </div>
     </div>
     <data_table.Footer table={@table}/>
