@@ -36,6 +36,7 @@ pub fn Replay.seek(edit self, time: Int) {
   due = (@drill.cues() + @moves).filter(cue => first_due <= cue.at <= goal)
   for cue in due.sorted_by(it => it.at) {
     invariant goal < old @night.now or carries_on(old @night.stations, @night.stations)
+    invariant night_start <= @night.now <= goal
 
     @night.run_to(cue.at)
     @night.apply(cue.action)
