@@ -10,6 +10,15 @@ experimental, and has only been tried in Chromium.
     stet test
     stet prove
 
+## An open question
+
+**May "Set clock" take a clock back past a stamp that it has already given?** The ticket has the
+reading go straight to the time that it's steering for, but the brief says that a server's stamps
+never run backward, and the next filing would get an earlier stamp than the last. So in just that
+case the clock goes back only as far as its last stamp, works off the rest gently, and says so.
+The other way to keep the brief's rule is to set the clock all the way and repeat the last stamp
+until it catches up, but then a receipt wouldn't show what the clock read.
+
 ## Using it
 
 - **Pick a drill.** Each is the same 19 filings with different faults. The night plays by itself,
@@ -17,10 +26,27 @@ experimental, and has only been tried in Chromium.
 - **Break things.** Make a source lag, vanish or lie, or drag its bar to size the lie. Unplug a
   server, throw its clock ahead or change its drift.
 - **Remove sources** that are dead or false, and watch the vote change.
+- **Set a clock** at once, if you can't wait for it to correct itself.
 - **Read the verdicts.** Choose a filing to see why it was called on time, uncertain or late.
   "File now" adds one of your own.
 - **Review the verdicts** after a repair, and download the clerk's report.
 - **Wind the night back** and try something else. "How it works" explains the rest, and lists the keys.
+
+## Setting a clock
+
+"Set clock" on a server's card is a repair like the others: it's logged and replayed, winding back
+past it undoes it, and every server polls at once. Nothing else sets a clock.
+
+- If that poll leaves the server synchronized, its reading goes straight to the middle of the solid
+  range under Result, and its Correction is "none". It goes by its sources and never by the true
+  time, so a misled server is set wrong.
+- But it never goes back past its last filing's stamp. It stops there, and corrects the rest gently.
+  Once the time that it's steering for has reached that stamp, another press sets it all the way.
+- With no majority, the clock isn't set, and it finishes any correction that it had.
+
+A notice and the logbook say how far the reading moved, in the whole milliseconds that the card
+shows, or that there was no majority. No other clock moves, no filing changes, and every range and
+verdict is what a plain poll would have left.
 
 ## Reviews and the report
 
