@@ -90,9 +90,11 @@ pub type Server {
   }
   // A filing is never changed or dropped once it's stamped, so it keeps its first verdict.
   claim every method { keeps_filings(old @filings, @filings) }
-  // Only time and the Jump fault move its clock, and nothing moves it back.
-  claim every method except [run_for, jump_ahead] { @clock.reading == old @clock.reading }
-  claim every method { @clock.stamp() >= old @clock.stamp() }
+  // Only time, the Jump fault and a setting move its clock, and only a setting moves it back.
+  claim every method except [run_for, jump_ahead, set_clock] {
+    @clock.reading == old @clock.reading
+  }
+  claim every method except [set_clock] { @clock.stamp() >= old @clock.stamp() }
   // Only a poll can synchronize it, mislead it or make it surer of the time.
   claim every method except [hear] {
     @clock.agreement == old @clock.agreement
@@ -146,6 +148,21 @@ pub fn Server.jump_ahead(edit self, millis: Size) {
 
   @clock.jump_ahead(millis)
 }
+
+// Its clock never goes back past its last stamp, or the next filing would get an earlier one.
+pub fn Server.set_clock(edit self) {
+  claim @is_setting_of(old self)
+
+  @clock.set(@last_stamp())
+}
+
+// It's that server with its clock set, and no other change.
+pub spec fn Server.is_setting_of(self, before: Server) -> Bool {
+  @clock.is_setting_of(before.clock, before.filings.last()?.stamp)
+    and identical(self, Server { ..before, clock: @clock })
+}
+
+pub fn Server.last_stamp(self) -> Int? { @filings.last()?.stamp }
 
 pub fn Server.stamp_filing(edit self, number: Int) {
   claim @filings.size == old @filings.size + 1 and @filings.last()?.arrived == @now

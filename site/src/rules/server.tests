@@ -27,6 +27,21 @@ test "being told that it's an hour earlier doesn't turn the stamps back" {
   expect server.filings.map(filing => filing.stamp) == [0, 95]
 }
 
+test "setting a clock back doesn't turn the stamps back, and a later setting goes all the way" {
+  var server = Server(0, 900, 0)
+  server.stamp_filing(1)
+  server.run_for(500)
+  server.hear([Span(400, 600)], 1)
+  server.set_clock()
+  server.stamp_filing(2)
+  server.run_for(400)
+  server.hear([Span(800, 1000)], 1)
+  expect server.error() == 380
+  server.set_clock()
+  server.stamp_filing(3)
+  expect server.error() == 0 and server.filings.map(filing => filing.stamp) == [900, 900, 900]
+}
+
 test "a misled server stays so until it hears the truth, and is sure once a majority tells it" {
   var server = Server(-500, 0, 0)
   server.hear([Span(300, 500)], 1)

@@ -28,10 +28,10 @@ pub type ServerClock {
   pub readonly count: Int = 0,
 }
   claim @correction == 0 or @slew > 0
-  // Only time and the Jump fault move the reading, and nothing moves it back.
-  claim every method except [tick, jump_ahead] { @reading == old @reading }
-  claim every method { @reading >= old @reading }
-  // No correction or jump is counted.
+  // Only time, the Jump fault and a setting move the reading, and only a setting moves it back.
+  claim every method except [tick, jump_ahead, set] { @reading == old @reading }
+  claim every method except [set] { @reading >= old @reading }
+  // No correction, jump or setting is counted.
   claim every method except [tick] { @count == old @count }
   // Only a poll can synchronize it, or make it surer of the time.
   claim every method except [hear] {
@@ -132,9 +132,11 @@ pub fn ServerClock.hear(edit self, replies: [Span], asked: Size) {
 
   correction = found.best.middle() * nanos_per_milli - @reading
   @bounds = in_nanos(found.possible)
-  @slew = min(correction.abs().ceil_div(settling_time), max_slew)
+  @slew = slew_for(correction)
   @correction = correction
 }
+
+fn slew_for(correction: Int) -> Slew { min(correction.abs().ceil_div(settling_time), max_slew) }
 
 // The clock that `hear` would leave. This is for the claims of the code that passes a poll along.
 pub fn ServerClock.after_hearing(self, replies: [Span], asked: Size) -> ServerClock {
@@ -143,7 +145,38 @@ pub fn ServerClock.after_hearing(self, replies: [Span], asked: Size) -> ServerCl
   clock
 }
 
-// A fault throws the reading forward. The clock can only get back by running slow.
+// Goes straight to the time that it's steering for, unless it's unsynchronized. If that's before
+// `floor`, in milliseconds, it stops there and corrects the rest gently.
+pub fn ServerClock.set(edit self, floor: Int?) {
+  claim @is_setting_of(old self, floor)
+
+  if not @is_synchronized() { return }
+  aim = @reading + @correction
+  @reading = if floor is some(time) { max(aim, time * nanos_per_milli) } else { aim }
+  @correction = aim - @reading
+  @slew = slew_for(@correction)
+}
+
+// It's that clock with the same aim and nothing left to correct, or else stopped at a floor that's
+// past its aim. It's just the same if that was unsynchronized.
+pub spec fn ServerClock.is_setting_of(self, before: ServerClock, floor: Int?) -> Bool {
+  if not before.is_synchronized() { return self == before }
+  aim = before.reading + before.correction
+  @knows_the_same_as(before)
+    and @reading + @correction == aim
+    and if floor is some(time) and aim < time * 1_000_000 {
+      @reading == time * 1_000_000
+    } else {
+      @correction == 0 and @speed_change() == 0
+    }
+}
+
+// They differ at most in what they read, and in how that's being corrected.
+pub spec fn ServerClock.knows_the_same_as(self, other: ServerClock) -> Bool {
+  @bounds == other.bounds and @agreement == other.agreement and @count == other.count
+}
+
+// A fault throws the reading forward. Left alone, the clock gets back by running slow.
 pub fn ServerClock.jump_ahead(edit self, millis: Size) {
   claim @stamp() == old @stamp() + millis and @bounds == old @bounds
 

@@ -91,3 +91,31 @@ test "a look back counts neither a correction nor a jump" {
   clock.jump_ahead(1000)
   expect clock.look_back(0) == Span(-200, 200)
 }
+
+test "a clock that's set goes straight to the middle of the best range, from either side" {
+  var clock = ServerClock(each(-1000, 1000), 2000)
+  clock.hear([Span(-100, 100), Span(20, 60), Span(-100, 100)], 3)
+  clock.set(each<Int?>(none, -5000, 40))
+  expect (clock.stamp(), clock.speed_change(), clock.possible()) == (40, 0, Span(-100, 100))
+  clock.tick(10 * second)
+  expect clock.stamp() == 10_040
+}
+
+test "a clock that's stopped at a floor corrects the rest gently" {
+  var clock = ServerClock(1000, 2000)
+  clock.hear(around_zero, 3)
+  clock.set(40)
+  expect (clock.stamp(), clock.speed_change()) == (40, -10)
+  clock.tick(5 * second)
+  expect (clock.stamp(), clock.speed_change()) == (5000, 0)
+}
+
+test "a clock with no majority isn't set, and finishes the correction that it had" {
+  var clock = ServerClock(1000, 2000)
+  clock.hear(around_zero, 3)
+  clock.hear([], 3)
+  clock.set(none)
+  expect (clock.stamp(), clock.speed_change()) == (1000, -50)
+  clock.tick(25 * second)
+  expect (clock.stamp(), clock.speed_change()) == (25_000, 0)
+}
