@@ -162,6 +162,19 @@ pub spec fn Server.is_setting_of(self, before: Server) -> Bool {
     and identical(self, Server { ..before, clock: @clock })
 }
 
+// With a majority, it reads the middle of the best range and has nothing to correct, unless its
+// last stamp is later than that. Then it reads that stamp, and is still steering for the middle.
+pub spec fn Server.is_set_if_synchronized(self) -> Bool {
+  found = @clock.agreement else return true
+  aim = found.best.middle()
+  @clock.reading + @clock.correction == aim * 1_000_000
+    and if @filings.last() is some(last) and last.stamp > aim {
+      @clock.stamp() == last.stamp
+    } else {
+      @clock.stamp() == aim and @clock.speed_change() == 0
+    }
+}
+
 pub fn Server.last_stamp(self) -> Int? { @filings.last()?.stamp }
 
 pub fn Server.stamp_filing(edit self, number: Int) {

@@ -2,6 +2,7 @@
 // same actions at the same times always give the same night.
 import ../rules/server { Drift, Filing, keeps_filings }
 import ./review_summary { ReviewSummary, summarize_review }
+import ./setting_summary { SettingSummary, summarize_setting }
 import ./source { Condition, Lie, Source, are_mostly_honest, are_mostly_lying }
 import ./station { Office, Standing, Station, poll_interval }
 
@@ -20,12 +21,14 @@ pub type Action =
   | set_unplugged(Office, Bool)
   | set_drift(Office, Drift)
   | jump(Office)
+  | set_clock(Office)
   | file(Office, title: Text)
   | review
 
 pub type Event =
   | did(Action)
   | reviewed(ReviewSummary)
+  | asked_to_set(Office, SettingSummary)
   | lost_majority(List<Office>)
   | found_majority(List<Office>)
 
@@ -45,8 +48,14 @@ pub type Night {
   claim every station in @stations {
     0 <= @now - station.last_poll.at <= @now.floor_mod(4000) and station.is_up_to_date(@conditions)
   }
-  // Whatever happens in the night, no filing is changed or dropped, and no clock goes back.
+  // Whatever happens in the night, no filing is changed or dropped.
   claim every method { carries_on(old @stations, @stations) }
+  // Only an action can turn a clock back, and `apply` says which.
+  claim every method except [apply] {
+    every i, station in @stations {
+      station.server.clock.reading >= (old @stations)[i].server.clock.reading
+    }
+  }
   // It takes a majority of liars to mislead a server, however many of the rest lag or vanish.
   claim every method {
     are_mostly_lying(@conditions) or misleads_none(old @stations, @stations)
@@ -70,7 +79,6 @@ spec fn has_spread(before: Station, after: Station) -> Bool {
 pub spec fn carries_on(before: [Station], after: [Station]) -> Bool {
   after.size == before.size and every i, station in before {
     keeps_filings(station.server.filings, after[i].server.filings)
-      and station.server.clock.reading <= after[i].server.clock.reading
   }
 }
 
@@ -156,9 +164,9 @@ pub fn Night.apply(edit self, action: Action) {
   claim @now == old @now
   claim @reflects(action)
 
-  // No fault or repair moves a clock, apart from a jump of that very one.
+  // No fault or repair moves a clock, apart from a jump or a setting of that very one.
   claim every i, station in @stations {
-    (action is :jump(office) and Int(office) == i)
+    (action is :jump(office) | :set_clock(office) and Int(office) == i)
       or station.server.clock.reading == (old @stations)[i].server.clock.reading
   }
 
@@ -221,6 +229,16 @@ pub fn Night.apply(edit self, action: Action) {
     :set_unplugged(office, is_on) => @stations[Int(office)].is_unplugged = is_on
     :set_drift(office, drift) => @stations[Int(office)].server.drift = drift
     :jump(office) => @stations[Int(office)].server.jump_ahead(jump_size)
+    :set_clock(office) => {
+      // It polls first, since the clock is set by what that poll finds.
+      poll(edit @stations, @conditions, @now, edit @log)
+      edit server = @stations[Int(office)].server
+      before = server.clock.stamp()
+      server.set_clock()
+      summary = summarize_setting(server.clock, before)
+      @log.push(LogEntry { at: @now, event: :asked_to_set(office, summary) })
+      return
+    }
     :file(office, title) => {
       @titles.push(title)
       @stations[Int(office)].server.stamp_filing(@titles.size)
@@ -239,8 +257,8 @@ pub fn Night.apply(edit self, action: Action) {
   poll(edit @stations, @conditions, @now, edit @log)
 }
 
-// What the action sets has that setting, or its server has just stamped a filing, or those that can
-// have just reviewed. A jump leaves nothing to tell it by.
+// What the action sets has that setting, or its server has just stamped a filing or set its clock
+// if it can, or those that can have just reviewed. A jump leaves nothing to tell it by.
 pub spec fn Night.reflects(self, action: Action) -> Bool {
   match action {
     :set_lie(source, lie) | :drag_lie(source, lie) => @conditions[Int(source)].lie == lie
@@ -250,6 +268,7 @@ pub spec fn Night.reflects(self, action: Action) -> Bool {
     :set_unplugged(office, is_on) => @stations[Int(office)].is_unplugged == is_on
     :set_drift(office, drift) => @stations[Int(office)].server.drift == drift
     :jump(_) => true
+    :set_clock(office) => @stations[Int(office)].server.is_set_if_synchronized()
     :file(office, _) => @stations[Int(office)].server.filings.last()?.arrived == @now
     :review => every station in @stations {
       if station.server.clock.is_synchronized() { station.server.has_just_reviewed() }

@@ -67,7 +67,7 @@ test "unplugging one server leaves the others synchronized" {
     == [true, false, true]
 }
 
-test "whatever is done, no clock goes back, and only a lie can mislead one" (
+test "whatever is done, no clock goes back unless it's set, and only a lie can mislead one" (
   steps: List<(u16, Action)>,
 ) {
   var night = Night(), has_lied = false
@@ -78,7 +78,8 @@ test "whatever is done, no clock goes back, and only a lie can mislead one" (
     if action is :set_lie(_, lie) | :drag_lie(_, lie) and lie != 0 { has_lied = true }
 
     for i, station in night.stations {
-      expect station.server.now == night.now and station.server.clock.stamp() >= before[i]
+      expect station.server.now == night.now
+      expect action == :set_clock(station.office) or station.server.clock.stamp() >= before[i]
       expect has_lied or station.server.clock.possible().has(night.now)
     }
   }

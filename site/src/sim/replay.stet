@@ -1,7 +1,8 @@
-// A night that can be wound back. Going back runs it again from its start, so no clock is ever
-// turned back.
+// A night that can be wound back. Going back runs it again from its start, so nothing in it ever
+// has to run in reverse.
 import ./drill { Cue, Drill }
 import ./night { Action, Night, carries_on, night_end, night_start }
+import ./station { Office }
 
 pub type Replay {
   pub readonly drill: Drill,
@@ -10,10 +11,24 @@ pub type Replay {
   pub readonly night: Night,
 }
   claim night_start <= @night.now <= night_end
-  // Only winding back can undo a filing or show a clock at an earlier time.
+  // Only winding back can undo a filing.
   claim every method {
     @night.now < old @night.now or carries_on(old @night.stations, @night.stations)
   }
+  // Only that, or the technician's setting of that very clock, can show one at an earlier time.
+  claim every method {
+    @night.now < old @night.now or goes_back_only_if_set(old @night, @night, @moves)
+  }
+
+spec fn goes_back_only_if_set(before: Night, after: Night, moves: [Cue]) -> Bool {
+  every office: Office {
+    after.stations[Int(office)].server.clock.reading
+        >= before.stations[Int(office)].server.clock.reading
+      or any move in moves {
+        move.action == :set_clock(office) and before.now <= move.at <= after.now
+      }
+  }
+}
 
 pub fn Replay.new(drill: Drill, time: Int) -> Replay {
   var replay = Replay { drill, night: Night() }

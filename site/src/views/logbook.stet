@@ -76,6 +76,7 @@ fn event_text(event: Event) -> Text {
   match event {
     :did(action) => action_text(action)
     :reviewed(summary) => summary.text()
+    :asked_to_set(office, summary) => summary.text(office)
     :lost_majority(offices) => "Unsynchronized: {names(offices)}."
     :found_majority(offices) => "Synchronized: {names(offices)}."
   }
@@ -97,6 +98,7 @@ fn action_text(action: Action) -> Text {
     :set_unplugged(office, false) => "{office.label} is plugged back in."
     :set_drift(office, drift) => "{office.label} now drifts by {format.signed(drift)} ms/s."
     :jump(office) => "{office.label} jumps {format.length(jump_size)} ahead."
+    :set_clock(office) => "{office.label}'s clock is set, if it has a majority."
     :file(office, title) => "{title} reaches {office.label}."
     :review => "The verdicts are reviewed."
   }
