@@ -62,6 +62,13 @@ pub fn file_now(office: Office) {
   )
 }
 
+pub fn set_clock(office: Office) {
+  act(:set_clock(office))
+  some(:asked_to_set(_, summary)) =
+    @replay.night.log.last()?.event else panic("the setting wasn't logged")
+  toasts.show(summary.text(office))
+}
+
 pub fn review() {
   act(:review)
   toasts.show(summarize_review(@replay.night.stations).text())

@@ -21,7 +21,7 @@ pub fn summarize_setting(clock: ServerClock, before: Int) -> SettingSummary {
 pub fn SettingSummary.text(self, office: Office) -> Text {
   match self {
     :no_majority => "{office.label}'s clock wasn't set, because it has no majority."
-    :set(moved) => "{office.label}'s clock was set, and moved by {format.offset(moved)}."
+    :set(moved) => "{office.label}'s clock was set. Its reading moved by {format.offset(moved)}."
     :stopped(moved, left) => "{office.label}'s clock was set only as far as its last stamp, since stamps never run backward. "
       + "It moved by {format.offset(moved)}, and will lose the other {format.length(left)} gently."
   }

@@ -63,6 +63,14 @@ view Controls(station: Station) {
     >
       "Jump"
     </button>
+    <button
+      class="small"
+      aria-label="Set clock: {@office.label}"
+      data-tip="Go straight to the time that it's steering for"
+      on.click={console.set_clock(@office)}
+    >
+      "Set clock"
+    </button>
     <div class="crystal">
       <input
         type="range"
