@@ -109,3 +109,11 @@ test "a card's controls stay inside it, on a phone and where the cards are narro
     expect not tab.overflows_horizontally(css("#server-criminal"))
   }
 }
+
+test "the help explains setting a clock, and its limits" {
+  tab = open_drill("Calm night")
+  tab.click("How it works")
+  for words in ["Set clock", "is set wrong", "no majority isn't set", "than its last stamp"] {
+    expect tab.has_text(css("dialog"), words)
+  }
+}

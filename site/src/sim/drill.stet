@@ -18,7 +18,7 @@ pub table briefing(drill: Drill) -> Str {
   :slow_network => "Three sources began to answer slowly, which makes them vague. Would the court be surer without some of them?"
   :blackout     => "Three sources vanished, and two of five is no majority. Remove dead sources before the uncertainty swallows midnight."
   :conspiracy   => "Three sources told the same lie, so the honest two were rejected. Remove liars before timely filings are called late."
-  :runaway      => "Criminal's clock jumped ahead, and does so again at 23:59:52. It may never step back, so watch it run slow instead."
+  :runaway      => "Criminal's clock jumped ahead, and does so again at 23:59:52. Watch it run slow to get back, or set it before midnight."
   :calm         => "Nothing goes wrong tonight unless you make it. How close to midnight can you file and still be surely on time?"
 }
 

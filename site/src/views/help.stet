@@ -16,9 +16,15 @@ pub view Help(on.close) {
         "Marzullo's algorithm finds where the most ranges overlap, and if a majority meets there, those sources agree. "
         "A source is rejected only if its reply is wholly outside the outlined range. Any other that replied is unconfirmed."
       </Topic>
-      <Topic title="Clocks are never set back.">
+      <Topic title="Left alone, clocks are corrected gently.">
         "A server closes the gap by running up to {max_slew / 10}% fast or slow. "
         "On its chart, the line is its clock, and the band is where it thinks the true time could be."
+      </Topic>
+      <Topic title="Only you can set a clock.">
+        "“Set clock” polls, and takes the reading straight to the middle of the solid range under Result. "
+        "It goes by the sources, so a misled server is set wrong, and one with no majority isn't set. "
+        "Stamps never run backward, so a clock goes back no further than its last stamp, and corrects the rest gently. "
+        "Ranges and verdicts are just what the poll alone would have left."
       </Topic>
       <Topic title="It takes a majority.">
         "Unless more than half of the sources agree, a server is unsynchronized, and its uncertainty grows by {crystal_tolerance} ms a second. "
