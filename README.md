@@ -178,7 +178,8 @@ These are only tested:
   skipped server changed earlier. The docket marks them "changed", and its Review filter finds them.
 - The report is filings-report.csv, and its lines end in CR LF.
 - A bar or an outline that runs off its axis has an open end with an arrowhead. A first range that's
-  wholly off the axis is just a faint arrowhead. The docket says that it scrolls whenever it does.
+  wholly off the axis is just a faint arrowhead. Beside one, "228 s to spare" or "7 s over" has no
+  arrow of its own. The docket says that it scrolls whenever it does.
 - Servers poll every 4 seconds, and at once after any fault or repair. Drift (up to 4 ms a second)
   and corrections are far larger than in life, so that they show in a few minutes.
 - The logbook lists a drag of a slider where it ended, and wherever it stood when a filing came.

@@ -152,6 +152,33 @@ test "only a reviewed lane shows its first range too" {
   }
 }
 
+test "a distant filing has one arrow, which after a review is its first range's arrowhead" {
+  tab = open_at_end("Calm night")
+  labels = tab.texts(css("#verdicts .far"))
+  expect (labels[0], labels[7]) == ("← 228 s to spare", "8 s over →")
+  tab.click("Unplug: Appeals")
+  _ = review(tab)
+
+  // Appeals was skipped, so its lanes have no arrowhead.
+  expect tab.texts(css("#verdicts .runs-before + .far, #verdicts .runs-after + .far")) == [
+    "228 s to spare", "186 s to spare", "141 s to spare", "41 s to spare", "9 s to spare",
+    "8 s over",
+  ]
+  expect tab.texts(css("#verdicts .deadline + .far")) == ["← 206 s to spare", "← 92 s to spare"]
+  tab.click("Abara v. Northgate Rail: On time")
+  expect tab.texts(css("dialog .runs-before + .far")) == ["228 s to spare"]
+}
+
+test "a distant filing keeps its own arrow if its first range is on the axis" {
+  tab = open_drill("Conspiracy")
+  go_to(tab, -3500)
+  tab.click("File now: Civil")
+  repair(tab)
+  _ = review(tab)
+  expect tab.count(css(".filing:last-child .first:not(.runs-before)")) == 1
+  expect tab.texts(css(".filing:last-child .far")) == ["← 3 s to spare"]
+}
+
 test "a reviewed receipt fits a phone" {
   tab = open_at_end("Blackout")
   repair(tab)

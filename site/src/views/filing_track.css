@@ -10,6 +10,7 @@
 .deadline { inset-block: 0; width: 1px; background: var(--brass) }
 .far { color: var(--tone); font-size: 0.7rem; white-space: nowrap }
 .after { margin-left: auto }
+.beside-head { padding-inline: 0.65rem }
 
 .range {
   inset-block: 18%;

@@ -10,16 +10,25 @@ pub const around_midnight = Scale { from: -2600, to: 2600 }
 pub view FilingTrack(receipt: Receipt) {
   live possible = receipt.possible()
   live arrived = receipt.filing.arrived
+  live first = if receipt.review is none { none } else { some(receipt.filing.possible) }
+
+  // Where the first range has an arrowhead, a distant filing's label needs no arrow of its own.
+  live has_left_head = @first is some(range) and range.earliest < around_midnight.from
+  live has_right_head = @first is some(range) and range.latest > around_midnight.to
 
   <span class="track called-{receipt.verdict().name}">
     <Mark class="deadline" time={deadline} scale={around_midnight}/>
-    if receipt.review is not none {
-      <Bar class="first" span={receipt.filing.possible} scale={around_midnight}/>
-    }
+    if @first is some(range) { <Bar class="first" span={range} scale={around_midnight}/> }
     if @possible.latest < around_midnight.from {
-      <span class="far">"← {-@possible.latest / 1000} s to spare"</span>
+      <span class="far" class.beside-head={@has_left_head}>
+        if not @has_left_head { "← " }
+        "{-@possible.latest / 1000} s to spare"
+      </span>
     } else if @possible.earliest > around_midnight.to {
-      <span class="far after">"{@possible.earliest / 1000} s over →"</span>
+      <span class="far after" class.beside-head={@has_right_head}>
+        "{@possible.earliest / 1000} s over"
+        if not @has_right_head { " →" }
+      </span>
     } else {
       <Bar class="range" span={@possible} scale={around_midnight}/>
       if around_midnight.from <= @arrived <= around_midnight.to {
