@@ -89,6 +89,8 @@ pub fn ServerClock.after_tick(self, counted: Size) -> ServerClock {
 // reading. Without a majority it can't tell which of them is right, so it allows for them all,
 // steers for none, and finishes the correction that it had.
 pub fn ServerClock.hear(edit self, replies: [Span], asked: Size) {
+  require replies.size <= asked
+
   claim @is_synchronized() == (any time: Int { 2 * votes_for(replies, time) > asked })
 
   // Without a majority only its bounds change. They lose no time, and take in all of every reply.
@@ -112,6 +114,13 @@ pub fn ServerClock.hear(edit self, replies: [Span], asked: Size) {
     every time: Int {
       votes_for(replies, time) <= votes_for(replies, (@reading + @correction) / nanos_per_milli)
     }
+  }
+
+  // That's the middle of the best range.
+  claim @agreement == find_agreement(replies, asked)
+  claim if @agreement is some(found) {
+    @reading + @correction == found.best.middle() * 1_000_000
+      and @bounds == in_nanos(found.possible)
   }
 
   // Its bounds hold every time that no majority rules out, and are no wider than that takes.
@@ -140,6 +149,8 @@ fn slew_for(correction: Int) -> Slew { min(correction.abs().ceil_div(settling_ti
 
 // The clock that `hear` would leave. This is for the claims of the code that passes a poll along.
 pub fn ServerClock.after_hearing(self, replies: [Span], asked: Size) -> ServerClock {
+  require replies.size <= asked
+
   var clock = copy self
   clock.hear(replies, asked)
   clock
@@ -174,6 +185,24 @@ pub spec fn ServerClock.is_setting_of(self, before: ServerClock, floor: Int?) ->
 // They differ at most in what they read, and in how that's being corrected.
 pub spec fn ServerClock.knows_the_same_as(self, other: ServerClock) -> Bool {
   @bounds == other.bounds and @agreement == other.agreement and @count == other.count
+}
+
+// What a clock reads has no say in any range that it gives, now or after a tick or a poll. So no
+// later range shows whether it was set.
+pub proof fn ranges_ignore_the_reading(
+  a: ServerClock,
+  b: ServerClock,
+  counted: Size,
+  replies: [Span],
+  asked: Size,
+  count: Int,
+) {
+  require a.knows_the_same_as(b) and count <= a.count
+  require replies.size <= asked and replies.size <= Size.max_items()
+
+  claim a.possible() == b.possible() and a.look_back(count) == b.look_back(count)
+  claim a.after_tick(counted).knows_the_same_as(b.after_tick(counted))
+  claim a.after_hearing(replies, asked).knows_the_same_as(b.after_hearing(replies, asked))
 }
 
 // A fault throws the reading forward. Left alone, the clock gets back by running slow.

@@ -23,7 +23,11 @@ pub table briefing(drill: Drill) -> Str {
 }
 
 // All that happens in this drill if the technician does nothing.
-pub fn Drill.cues(self) -> List<Cue> { @faults() + docket }
+pub fn Drill.cues(self) -> List<Cue> {
+  claim every cue in result { cue.action is not :set_clock(_) }
+
+  @faults() + docket
+}
 
 fn Drill.faults(self) -> List<Cue> {
   match self {

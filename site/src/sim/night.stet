@@ -175,6 +175,22 @@ pub fn Night.apply(edit self, action: Action) {
       == (old @stations)[Int(office)].server.clock.stamp() + 1000
   }
 
+  // A setting is a plain poll, after which that one server sets its clock if it has a majority.
+  claim if action is :set_clock(office) {
+    @conditions == old @conditions and every i, station in @stations {
+      polled = (old @stations)[i].after_poll(@conditions)
+      if Int(office) == i { station.is_setting_of(polled) } else { identical(station, polled) }
+    }
+  }
+
+  // Without one, no clock is set.
+  claim if action is :set_clock(office) {
+    (station, before) = (@stations[Int(office)], (old @stations)[Int(office)])
+    station.last_poll.has_majority()
+      or (station.server.clock.reading == before.server.clock.reading
+        and station.server.clock.correction == before.server.clock.correction)
+  }
+
   // A filing is stamped once, by the server that it's sent to, with what that server knows then.
   claim every i, station in @stations {
     station.server.filings.size - (old @stations)[i].server.filings.size
@@ -321,6 +337,19 @@ fn do_what_is_due(
 }
 
 fn poll(edit stations: List<Station>, conditions: [Condition], now: Int, edit log: List<LogEntry>) {
+  claim every i, station in stations {
+    identical(station, (old stations)[i].after_poll(conditions))
+  }
+
+  claim every i, station in stations {
+    (clock, before) = (station.server.clock, (old stations)[i].server.clock)
+    if clock.agreement is some(found) {
+      clock.reading + clock.correction == found.best.middle() * 1_000_000
+    } else {
+      clock.correction == before.correction and clock.bounds.covers(before.bounds)
+    }
+  }
+
   var lost = List<Office>(), found = List<Office>()
   for edit station in stations {
     was_synchronized = station.server.clock.is_synchronized()

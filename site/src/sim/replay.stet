@@ -51,6 +51,7 @@ pub fn Replay.seek(edit self, time: Int) {
   due = (@drill.cues() + @moves).filter(cue => first_due <= cue.at <= goal)
   for cue in due.sorted_by(it => it.at) {
     invariant goal < old @night.now or carries_on(old @night.stations, @night.stations)
+    invariant goal < old @night.now or goes_back_only_if_set(old @night, @night, @moves)
     invariant night_start <= @night.now <= goal
 
     @night.run_to(cue.at)

@@ -153,6 +153,20 @@ pub fn Station.poll(edit self, conditions: [Condition]) {
   }
 }
 
+// The station that `poll` would leave. This is for the claims of the code that polls it.
+pub fn Station.after_poll(self, conditions: [Condition]) -> Station {
+  require conditions.size == Source.all.size
+
+  var station = copy self
+  station.poll(conditions)
+  station
+}
+
+// It's that station with its server's clock set, and no other change.
+pub spec fn Station.is_setting_of(self, before: Station) -> Bool {
+  @server.is_setting_of(before.server) and identical(self, Station { ..before, server: @server })
+}
+
 // What a poll under these conditions leaves true of it, for as long as they last.
 pub spec fn Station.is_up_to_date(self, conditions: [Condition]) -> Bool {
   @has_replies_from(conditions)

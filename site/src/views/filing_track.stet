@@ -18,7 +18,9 @@ pub view FilingTrack(receipt: Receipt) {
 
   <span class="track called-{receipt.verdict().name}">
     <Mark class="deadline" time={deadline} scale={around_midnight}/>
-    if @first is some(range) { <Bar class="first" span={range} scale={around_midnight}/> }
+    if @first is some(range) {
+      <Bar class="first" span={range} scale={around_midnight}/>
+    }
     if @possible.latest < around_midnight.from {
       <span class="far" class.beside-head={@has_left_head}>
         if not @has_left_head { "← " }
