@@ -57,7 +57,8 @@ reviews all its filings so far. An unsynchronized one is skipped, and its filing
 
 A server *looks back* by carrying its present range back to the filing. For each second that its
 crystal has counted since, the earliest end goes back 1.005 s and the latest 0.995 s, and then it
-rounds outward to milliseconds. Corrections and Jumps don't count, and it never uses the true time.
+rounds outward to milliseconds. Corrections, Jumps and settings don't count, and it never uses the
+true time.
 
 - If the look back overlaps or touches the filing's first range, the reviewed range is their overlap.
 - If not, the filing is "Contradicted", and the look back is believed alone.
@@ -82,15 +83,15 @@ These are proved, for every input. In this first list, a filing's range and verd
 ones.
 
 - **A server's stamps never run backward.** No filing has an earlier stamp than one that the same
-  server took before it.
+  server took before it, even if its clock was set in between.
 - **A filing keeps the stamp and the range that its server had when it arrived,** and so its first
   verdict. Only winding the night back or starting it over undoes a filing. The receipts are those
   filings, each with its last review, and with none left out or changed.
 - **Marzullo's algorithm finds a range with the most votes,** and the clock aims at a time that has
   that many.
 - **Corrections are gentle.** No poll, fault or repair moves a clock, apart from the Jump fault,
-  which only goes forward. A clock runs within 5% of its crystal's speed, and between polls its
-  correction shrinks without overshooting.
+  which only goes forward, and "Set clock". Otherwise a clock runs within 5% of its crystal's speed,
+  and between polls its correction shrinks without overshooting.
 - **A server is synchronized exactly when more than half of the sources in use agreed at its last
   poll,** where a silent source counts against them. That poll was less than 4 seconds ago, and no
   source's condition has changed since. A poll with no majority marks the server unsynchronized,
@@ -133,6 +134,18 @@ And these are proved of reviews:
   cases given above, and the usual rule gives the verdict. An unsynchronized one is left as it was.
   No other move changes a review, and nor does time passing. It's remembered for a replay.
 
+And these of setting a clock:
+
+- **A synchronized server goes straight to the middle of the range that it's steering for,** and has
+  no correction left. If its last stamp is later than that, it reads that stamp, and still steers
+  for the middle.
+- **A server with no majority never has its clock set,** and keeps the correction that it had.
+- **Setting a clock moves no other server's reading, and changes no filing or review.**
+- **It leaves every server just as a plain poll would,** apart from that one's reading and
+  correction. Those have no say in a clock's range or its look back, then or after a tick or a poll.
+  That the whole rest of the night has the same ranges and verdicts is only tested.
+- **No drill sets a clock.** Unless the night is wound back, a clock only goes back if you set it.
+
 The proofs stop at sim/, so none covers console.stet, the report or what the views draw. They're
 about calls that return: overflows and indexes that aren't proved safe are checked at run time, and
 would panic.
@@ -147,6 +160,8 @@ These are only tested:
   due.
 - That a rewind replays the night exactly. Generated moves and rewinds are compared with running
   the night from its start in one go.
+- That a night with settings has the ranges and verdicts, first and reviewed, of one with plain polls
+  in their place. Generated nights are run both ways. Also, what a setting says of how far it moved.
 - The receipts' order and titles.
 - What a review says of who was skipped and how many verdicts differ, and all that's in the report.
 - All that the page shows and does: its figures, tallies, bars, charts, docket, logbook and controls.
@@ -176,6 +191,7 @@ These are only tested:
 - Only a first verdict of "on time" is protected. One that a review gave can be made late by the next.
 - A review's count of the verdicts that differ is for the whole docket, so it includes those that a
   skipped server changed earlier. The docket marks them "changed", and its Review filter finds them.
+- "Set clock" has no key, and can be pressed with no majority, when it still polls and is logged.
 - The report is filings-report.csv, and its lines end in CR LF.
 - A bar or an outline that runs off its axis has an open end with an arrowhead. A first range that's
   wholly off the axis is just a faint arrowhead. Beside one, "228 s to spare" or "7 s over" has no
