@@ -70,7 +70,7 @@ Each review starts afresh from the first range and replaces the last, so a bad o
 
 Reviews have limits:
 
-- **A misled server reviews wrongly,** and can miscall a filing whose first verdict was fair.
+- **A misled server reviews wrongly,** and can miscall a filing that wasn't miscalled at first.
 - **A false first range that overlaps the look back goes unnoticed.** The look back widens by 10 ms
   for each second, so a prompt review settles more, and notices more.
 
@@ -79,8 +79,12 @@ whatever the docket is showing. It leaves out the true times and who was miscall
 
 ## The rules
 
-These are proved, for every input. In this first list, a filing's range and verdict are its first
-ones.
+A filing is *miscalled* if it came in time and is called late, or came late and is called on time. A
+server is *misled* from when it believes a majority that rules out the true time, until a later poll
+puts it right.
+
+These are proved, for every input. In this first list, a filing's range and verdict are the ones
+that it had before any review.
 
 - **A server's stamps never run backward.** No filing has an earlier stamp than one that the same
   server took before it, even if its clock was set in between.
@@ -93,11 +97,9 @@ ones.
   which only goes forward, and "Set clock". Otherwise a clock runs within 5% of its crystal's speed,
   and between polls its correction shrinks without overshooting.
 - **A server is synchronized exactly when more than half of the sources in use agreed at its last
-  poll,** where a silent source counts against them. That poll was less than 4 seconds ago, and no
-  source's condition has changed since. A poll with no majority marks the server unsynchronized,
-  and changes nothing else about its clock but its range, so it steers for none of those replies and
-  finishes the correction that it had. Any stretch of up to 4 seconds that ends with it so marked
-  leaves it less sure of the time.
+  poll,** which was less than 4 seconds ago. A silent source counts against a majority.
+- **Without a majority, a server grows less sure of the time** for as long as it stays
+  unsynchronized. It steers for none of the replies, and finishes the correction that it had.
 - **A range is no wider than it has to be.** A poll with a majority sets it to run from the first to
   the last time that no majority rules out. A poll with none widens it just enough to take in the
   whole of every reply, and leaves it alone if there are no replies. Between polls, each end spreads
@@ -125,8 +127,8 @@ ones.
 
 And these are proved of reviews:
 
-- **A server that isn't misled when it reviews never miscalls a filing whose first verdict was
-  fair.** If it wasn't misled at the filing either, the reviewed range holds the true time, lies
+- **A server that isn't misled when it reviews never miscalls a filing that wasn't miscalled at
+  first.** If it wasn't misled at the filing either, the reviewed range holds the true time, lies
   within the first, and isn't contradicted.
 - **A filing that was first called on time is never called late,** even by a misled server.
 - **A review changes no clock, no stamp, and no first range or verdict,** and doesn't poll.
@@ -136,14 +138,14 @@ And these are proved of reviews:
 
 And these of setting a clock:
 
-- **A synchronized server goes straight to the middle of the range that it's steering for,** and has
-  no correction left. If its last stamp is later than that, it reads that stamp, and still steers
-  for the middle.
+- **A synchronized server goes straight to the time that it's steering for,** and has no correction
+  left. If its last stamp is later than that time, it stops at the stamp, and steers the rest of the
+  way. The time is proved to be in the solid range under Result. That it's the middle is only tested.
 - **A server with no majority never has its clock set,** and keeps the correction that it had.
 - **Setting a clock moves no other server's reading, and changes no filing or review.**
 - **It leaves every server just as a plain poll would,** apart from that one's reading and
-  correction. Those have no say in a clock's range or its look back, then or after a tick or a poll.
-  That the whole rest of the night has the same ranges and verdicts is only tested.
+  correction, and a clock uses neither to work out its range. That the whole rest of the night has
+  the same ranges and verdicts is only tested, by running generated nights both ways.
 - **No drill sets a clock.** Unless the night is wound back, a clock only goes back if you set it.
 
 The proofs stop at sim/, so none covers console.stet, the report or what the views draw. They're
@@ -152,16 +154,16 @@ would panic.
 
 These are only tested:
 
-- That the best range is the whole overlap, and the earlier one in a tie. The sweep is compared with
-  counting the votes at every time.
+- That the solid range under Result is the whole of the overlap with the most votes, and the earlier
+  one in a tie. It's compared with counting the votes at every time.
+- That every server polls at once after a fault or a repair. That's proved just for "Set clock".
 - How soon a correction is finished, each source's own margin, and which of the sources that aren't
   rejected are "Agrees" and which "Unconfirmed".
 - That a fault changes no other setting, and that a drill's faults and filings come when they're
   due.
 - That a rewind replays the night exactly. Generated moves and rewinds are compared with running
   the night from its start in one go.
-- That a night with settings has the ranges and verdicts, first and reviewed, of one with plain polls
-  in their place. Generated nights are run both ways. Also, what a setting says of how far it moved.
+- What "Set clock" says of how far the reading moved.
 - The receipts' order and titles.
 - What a review says of who was skipped and how many verdicts differ, and all that's in the report.
 - All that the page shows and does: its figures, tallies, bars, charts, docket, logbook and controls.
