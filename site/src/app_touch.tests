@@ -1,3 +1,4 @@
+import random
 import test_tabs { BrowserTab, css, open_blank_tab }
 import ./helpers { go_to, repair, tally, true_time }
 
@@ -66,4 +67,44 @@ test "a tap on a slider's track takes the handle there" {
   tab = open_phone()
   expect not swipe(tab, "Drift: Civil", 0.3, [])
   expect tab.texts(css(".drift"))[0] == "Drift −2 ms/s"
+}
+
+// The fields and sliders are read off the page, so one that's added later is tried too.
+test "a swipe up or down from any kind of control scrolls, and does nothing else" {
+  set_time_limit(240s)
+  tab = open_wound_back()
+  before = tab.screen()
+  fields = before.split('<').list()[1..].map(rest => "{rest.cut_text(": \"").0}")
+  expect fields.has("Time of night") and fields.has("Size of lie: Roof GPS")
+  buttons: List<Text> = [
+    "Slow network", "Play", "Start this drill over", "10×", "File now: Civil", "Unplug: Civil",
+    "Lie: Roof GPS", "Remove: Roof GPS", "Review verdicts", "State v. Dunmore: On time",
+    "Skip to the rush", "State v. Dunmore", "23:56:23",
+  ]
+  for control in fields + buttons {
+    scrolls = [-60.0, 60.0].count(down => swipe(tab, control, 0.52, [(0.0, down)]))
+    expect (control, scrolls > 0, tab.screen()) == (control, true, before)
+  }
+}
+
+// Each swipe wavers by a few pixels first, as a thumb does, and then turns twice.
+test "whichever way a finger goes from a slider, it never both scrolls and changes something" {
+  set_time_limit(240s)
+  (slider, start) =
+    each(("Time of night", "-70000"), ("Drift: Civil", "3"), ("Size of lie: Roof GPS", "0"))
+  tab = open_phone()
+  var rng = random.new(1), scrolls = 0, drags = 0
+  for _ in 0..12 {
+    tab.type(slider, start)
+    before = tab.screen()
+    path = [12, 40, 40].map(it => (F64(rng.between(-it, it)), F64(rng.between(-it, it))))
+    if swipe(tab, slider, 0.48 + 0.04 * rng.float(), path) {
+      expect tab.screen() == before
+      scrolls += 1
+    } else if tab.value(slider) != start {
+      drags += 1
+    }
+  }
+
+  expect scrolls >= 3 and drags >= 3
 }
