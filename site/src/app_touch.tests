@@ -108,3 +108,10 @@ test "whichever way a finger goes from a slider, it never both scrolls and chang
 
   expect scrolls >= 3 and drags >= 3
 }
+
+test "the keys still work a slider that the page was scrolled from" {
+  tab = open_phone()
+  expect swipe(tab, "Drift: Civil", 0.3, [(0.0, -60.0)])
+  tab.press_in("Drift: Civil", "left")
+  expect tab.texts(css(".drift"))[0] == "Drift +2 ms/s"
+}

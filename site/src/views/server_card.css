@@ -13,7 +13,7 @@ dd { margin: 0; font-family: var(--font-digits); white-space: nowrap }
 
 .controls { display: flex; flex-wrap: wrap; gap: 0.25rem }
 .crystal { display: flex; flex: 1 1 9rem; align-items: center; gap: 0.25rem }
-.controls input { flex: 1; width: 0; min-width: 0; margin-inline: 0.5rem 0 }
+.controls .slider { flex: 1; width: 0; min-width: 0; margin-inline: 0.5rem 0 }
 .file { color: var(--brass) }
 .drift { min-width: 5rem; text-align: end; white-space: nowrap }
 

@@ -3,6 +3,7 @@ import ../format
 import ../rules/server { max_drift }
 import ../sim/station { Station }
 import ./drift_chart { DriftChart }
+import ./slider { Slider }
 import ./toggle { Toggle }
 
 pub view ServerCard(station: Station, reach: Int) {
@@ -72,13 +73,13 @@ view Controls(station: Station) {
       "Set clock"
     </button>
     <div class="crystal">
-      <input
-        type="range"
+      <Slider
+        class="slider"
         aria-label="Drift: {@office.label}"
         min={-max_drift}
         max={max_drift}
-        value={@drift}
-        on.input={console.act(:set_drift(@office, value))}
+        position={@drift}
+        on.slide={console.act(:set_drift(@office, value))}
       />
       <span class="drift caption">"Drift {format.signed(@drift)} ms/s"</span>
     </div>

@@ -50,7 +50,7 @@ fieldset { flex-direction: row; margin: 0; padding: 0; border: 0 }
 .best { inset-block: 32%; min-width: 2px; background: var(--sky) }
 
 /* The slider covers 1.5 of the track's 2 seconds each way, so its thumb rides on the reply's bar. */
-input {
+.slider {
   --thumb: 10px;
   position: absolute;
   z-index: 1;
@@ -65,10 +65,10 @@ input {
   cursor: ew-resize;
 }
 
-input::-webkit-slider-runnable-track { height: 24px; background: none }
-input::-moz-range-track, input::-moz-range-progress { background: none }
+.slider::-webkit-slider-runnable-track { height: 24px; background: none }
+.slider::-moz-range-track, .slider::-moz-range-progress { background: none }
 
-input::-webkit-slider-thumb {
+.slider::-webkit-slider-thumb {
   appearance: none;
   width: var(--thumb);
   height: 24px;
@@ -79,7 +79,7 @@ input::-webkit-slider-thumb {
   box-shadow: none;
 }
 
-input::-moz-range-thumb {
+.slider::-moz-range-thumb {
   box-sizing: border-box;
   width: var(--thumb);
   height: 24px;
@@ -90,9 +90,9 @@ input::-moz-range-thumb {
 
 /* A finger that's scrolling the page shouldn't start a lie, so only the thumb takes touches. */
 @media (pointer: coarse) {
-  input { --thumb: 18px; pointer-events: none }
-  input::-webkit-slider-thumb { pointer-events: auto; opacity: 0.7 }
-  input::-moz-range-thumb { pointer-events: auto; opacity: 0.7 }
+  .slider { --thumb: 18px; pointer-events: none }
+  .slider::-webkit-slider-thumb { pointer-events: auto; opacity: 0.7 }
+  .slider::-moz-range-thumb { pointer-events: auto; opacity: 0.7 }
 }
 
 #finding { margin: 0; color: var(--ivory) }

@@ -7,6 +7,7 @@ import ../sim/source { Condition, Source, max_lie }
 import ../sim/station { Office, Poll, Standing, Station }
 import ./marks { Axis, Bar }
 import ./scale { Scale }
+import ./slider { Slider }
 import ./toggle { Toggle }
 import ./vote_steps { vote_steps }
 
@@ -59,15 +60,15 @@ view SourceLane(source: Source, condition: Condition, standing: Standing, reply:
     <div class="track">
       if reply is some(range) {
         <Bar class="reply" span={range} scale={around_truth}/>
-        <input
-          type="range"
+        <Slider
+          class="slider"
           aria-label="Size of lie: {source.label}"
           aria-valuetext={format.offset(condition.lie)}
           min={-max_lie}
           max={max_lie}
           step="50"
-          value={condition.lie}
-          on.input={console.act(:drag_lie(source, value))}
+          position={condition.lie}
+          on.slide={console.act(:drag_lie(source, value))}
         />
       }
     </div>

@@ -30,7 +30,7 @@
 }
 
 .timeline { flex: 1 1 15rem }
-.timeline input { display: block; width: 100%; margin: 0 }
+.timeline .slider { display: block; width: 100%; margin: 0 }
 
 /* The margins are half of the slider's thumb, so that a mark lines up with the thumb's middle. */
 .marks { position: relative; height: 1.1rem; margin-inline: 8px }

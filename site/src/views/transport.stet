@@ -5,6 +5,7 @@ import ../format
 import ../sim/night { night_end, night_start }
 import ./dial { Dial }
 import ./scale { whole_night }
+import ./slider { Slider }
 
 pub view Transport() {
   <section class="transport" aria-label="Playback">
@@ -51,15 +52,15 @@ view IconButton(label: Str, children: view(), ...button) {
 
 view Timeline() {
   <div class="timeline">
-    <input
-      type="range"
+    <Slider
+      class="slider"
       aria-label="Time of night"
       aria-valuetext={format.to_second(console.now)}
       min={night_start}
       max={night_end}
       step="100"
-      value={console.now}
-      on.input={console.pause_at(value)}
+      position={console.now}
+      on.slide={console.pause_at(value)}
     />
     <div class="marks caption" aria-hidden="true">
       for time in night_start..=0 by 60_000 {
