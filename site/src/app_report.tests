@@ -3,7 +3,7 @@ import ./helpers { go_to, open_drill, repair, tally }
 
 with test_tabs
 
-const header = "No.,Filing,Server,Stamped,First earliest,First latest,First verdict,Reviewed earliest,Reviewed latest,Contradicted,Verdict"
+const header = "No.,Filing,Server,Stamped,First earliest,First latest,First verdict,Reviewed earliest,Reviewed latest,Contradicted,Verdict,Cautions"
 
 fn download(tab: BrowserTab) -> List<Text> {
   tab.click("Download report")
@@ -27,9 +27,9 @@ test "the report has every filing by number, whatever the docket is showing" {
   expect lines.size == 20 and lines[0] == header
   for number in 1..=19 { expect lines[number].starts_with("{number},") }
   expect [lines[2], lines[11], lines[12]] == [
-    "2,In re Whitlock Estate,Appeals,23:56:32.867,23:56:32.712,23:56:33.002,On time,23:56:32.712,23:56:33.002,No,On time",
-    "11,Reyes v. Bright Dairy,Civil,00:00:00.696,00:00:00.529,00:00:00.864,Late,,,,Late",
-    "12,State v. Okafor,Criminal,00:00:00.846,00:00:00.685,00:00:01.022,Late,23:59:59.514,23:59:59.958,Yes,On time",
+    "2,In re Whitlock Estate,Appeals,23:56:32.867,23:56:32.712,23:56:33.002,On time,23:56:32.712,23:56:33.002,No,On time,",
+    "11,Reyes v. Bright Dairy,Civil,00:00:00.696,00:00:00.529,00:00:00.864,Late,,,,Late,Skipped by the last review",
+    "12,State v. Okafor,Criminal,00:00:00.846,00:00:00.685,00:00:01.022,Late,23:59:59.514,23:59:59.958,Yes,On time,",
   ]
 }
 
@@ -42,4 +42,47 @@ test "before the first filing, the report is its header alone" {
   expect download(tab) == [header]
   tab.click("File now: Civil")
   expect download(tab)[1].starts_with("1,Your filing,Civil,23:56:00.700,")
+}
+
+const unsynchronized = "Stamped while unsynchronized"
+const skipped = "Skipped by the last review"
+
+// The last cell of each filing's row.
+fn cautions(tab: BrowserTab) -> List<Text> {
+  download(tab)[1..].map(line => "{line.cut_last(',').1 else panic("the row has one cell")}")
+}
+
+fn filings_with(tab: BrowserTab, caution: Str) -> List<Int> {
+  var numbers = List<Int>()
+  for i, cell in cautions(tab) {
+    if cell.contains(caution) { numbers.push(i + 1) }
+  }
+
+  numbers
+}
+
+test "the report says which filings were stamped unsynchronized, or skipped by the last review" {
+  tab = open_drill("Conspiracy")
+  go_to(tab, -10_000)
+  tab.click("Unplug: Civil")
+  repair(tab)
+  go_to(tab, 5000)
+  tab.click("Review verdicts")
+  go_to(tab, 20_000)
+  expect tally(tab) == "10 2 7 2"
+  expect cautions(tab) == List.filled_by(19, i => match i + 1 {
+    1 | 4 => "{skipped}"
+    7 | 9 | 11 | 13 | 16 => "{unsynchronized}; {skipped}"
+    19 => "{unsynchronized}"
+    else => ""
+  })
+
+  tab.click("Unplug: Civil")
+  tab.click("Review verdicts")
+  expect tally(tab) == "12 2 5 0" and filings_with(tab, skipped).is_empty()
+  tab.click("Unplug: Civil")
+  tab.click("Review verdicts")
+  expect tally(tab) == "12 2 5 0" and filings_with(tab, skipped) == [1, 4, 7, 9, 11, 13, 16, 19]
+  go_to(tab, 4900)
+  expect filings_with(tab, skipped).is_empty()
 }
