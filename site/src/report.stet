@@ -1,7 +1,7 @@
 // The clerk's report. It leaves out the true times and who was miscalled, which a clerk can't know.
 import csv
 import ./format
-import ./sim/receipt { Receipt }
+import ./sim/receipt { Caution, Receipt }
 
 const header: List<Text> = [
   "No.",
@@ -15,10 +15,13 @@ const header: List<Text> = [
   "Reviewed latest",
   "Contradicted",
   "Verdict",
+  "Cautions",
 ]
 
 pub fn report_of(receipts: [Receipt]) -> Text {
-  var writer = csv.Writer.for_people(',')
+  // `for_people` would quote a cell that has a semicolon. Nobody types any of these cells, so none
+  // needs its protection against formulas.
+  var writer = csv.Writer.for_programs(',')
   writer.write_row(header)
   for receipt in receipts { writer.write_row(row_for(receipt)) }
   writer.take_text()
@@ -38,5 +41,6 @@ fn row_for(receipt: Receipt) -> List<Text> {
     review.map(it => format.to_milli(it.possible.latest)) else "",
     review.map(it => if it.is_contradicted { "Yes" } else { "No" }) else "",
     receipt.verdict().label,
+    Caution.all.filter(it => receipt.needs(it)).map(it => it.label).join("; "),
   ]
 }

@@ -67,6 +67,8 @@ pub type Server {
   // misled when it made them.
   pub readonly reviews: List<Review> = [],
   pub readonly was_misled_at_review: Bool = false,
+  // How many filings it had at the last review if that skipped it, and otherwise 0.
+  pub readonly skipped_filings: Size = 0,
 }
   // Its stamps never run backward.
   claim every later in 0..@filings.size {
@@ -86,7 +88,9 @@ pub type Server {
   claim @reviews.size <= @filings.size
   claim every i, review in @reviews { @filings[i].is_safe_with(review, @was_misled_at_review) }
   claim every method except [review] {
-    @reviews == old @reviews and @was_misled_at_review == old @was_misled_at_review
+    @reviews == old @reviews
+      and @was_misled_at_review == old @was_misled_at_review
+      and @skipped_filings == old @skipped_filings
   }
   // A filing is never changed or dropped once it's stamped, so it keeps its first verdict.
   claim every method { keeps_filings(old @filings, @filings) }
@@ -201,16 +205,22 @@ pub fn Server.stamp_filing(edit self, number: Int) {
 pub fn Server.review(edit self) {
   claim @is_review_of(old self)
 
-  if not @clock.is_synchronized() { return }
+  if not @clock.is_synchronized() {
+    @skipped_filings = @filings.size
+    return
+  }
+
+  @skipped_filings = 0
   @reviews = @filings.map(filing => review_of(filing.possible, @clock.look_back(filing.count)))
   @was_misled_at_review = @is_misled
 }
 
-// It's that server with new reviews and no other change, or just the same if that was
-// unsynchronized.
+// It's that server with new reviews and no other change. If that was unsynchronized, it has only
+// noted that all its filings were skipped.
 pub spec fn Server.is_review_of(self, before: Server) -> Bool {
-  if not before.clock.is_synchronized() { return self == before }
+  if not before.clock.is_synchronized() { return self == Server { ..before, skipped_filings: before.filings.size } }
   @has_just_reviewed()
+    and @skipped_filings == 0
     and (@now, @drift, @is_misled) == (before.now, before.drift, before.is_misled)
     and @clock == before.clock
     and @filings == before.filings

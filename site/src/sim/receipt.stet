@@ -6,7 +6,20 @@ import ../rules/verdict { Verdict, judge }
 import ./night { Night }
 import ./station { Office }
 
-pub data Receipt { title: Text, office: Office, filing: Filing, review: Review? }
+pub data Receipt {
+  title: Text,
+  office: Office,
+  filing: Filing,
+  review: Review?,
+  // Whether it had come by the last review, and that skipped its server.
+  was_skipped: Bool,
+}
+
+// A reason for the clerk to look twice at a verdict.
+pub table Caution | label: Str {
+  unsynchronized | "Stamped while unsynchronized"
+  skipped | "Skipped by the last review"
+}
 
 // The range that stands.
 pub fn Receipt.possible(self) -> Span {
@@ -24,6 +37,13 @@ pub fn Receipt.verdict(self) -> Verdict {
 }
 
 pub fn Receipt.is_changed(self) -> Bool { @verdict() != @filing.verdict() }
+
+pub fn Receipt.needs(self, caution: Caution) -> Bool {
+  match caution {
+    :unsynchronized => not @filing.was_synchronized
+    :skipped => @was_skipped
+  }
+}
 
 pub fn Receipt.is_wrong(self) -> Bool {
   claim result == not @filing.is_called_fairly_by(@possible())
@@ -45,6 +65,8 @@ pub fn receipts_of(night: Night) -> List<Receipt> {
         receipt.office == station.office
           and receipt.filing == filing
           and receipt.review == station.server.reviews.get(i)
+          and receipt.needs(:unsynchronized) == not filing.was_synchronized
+          and receipt.needs(:skipped) == (i < station.server.skipped_filings)
       }
     }
   }
@@ -77,6 +99,7 @@ pub fn receipts_of(night: Night) -> List<Receipt> {
         office: station.office,
         filing,
         review: station.server.reviews.get(i),
+        was_skipped: i < station.server.skipped_filings,
       })
     }
   }

@@ -127,7 +127,14 @@ test "whatever was done, a review is logged truly and changes nothing but the re
       expect (station.server.clock, station.server.filings)
         == (was.server.clock, was.server.filings)
       expect summary.skipped.has(station.office) == not was.server.clock.is_synchronized()
-      if summary.skipped.has(station.office) { expect station == was }
+      if summary.skipped.has(station.office) {
+        (server, old_server) = (station.server, was.server)
+        expect (server.now, server.drift, server.is_misled)
+          == (old_server.now, old_server.drift, old_server.is_misled)
+        expect server.reviews == old_server.reviews
+        expect server.was_misled_at_review == old_server.was_misled_at_review
+        expect server.skipped_filings == server.filings.size
+      }
     }
   }
 }
