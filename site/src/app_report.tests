@@ -46,6 +46,7 @@ test "before the first filing, the report is its header alone" {
 
 const unsynchronized = "Stamped while unsynchronized"
 const skipped = "Skipped by the last review"
+const was_on_time = "On time in an earlier review"
 
 // The last cell of each filing's row.
 fn cautions(tab: BrowserTab) -> List<Text> {
@@ -85,4 +86,49 @@ test "the report says which filings were stamped unsynchronized, or skipped by t
   expect tally(tab) == "12 2 5 0" and filings_with(tab, skipped) == [1, 4, 7, 9, 11, 13, 16, 19]
   go_to(tab, 4900)
   expect filings_with(tab, skipped).is_empty()
+}
+
+// Which of the night's receipts say this.
+fn receipts_with(tab: BrowserTab, caution: Str) -> List<Int> {
+  var numbers = List<Int>()
+  for number in 1..=tab.count(css(".filing")) {
+    tab.click(css(".filing:nth-child({number})"))
+    if tab.has_text(css("dialog"), caution) { numbers.push(number) }
+    tab.click("Close")
+  }
+
+  numbers
+}
+
+test "the report and the receipts say when a review has taken back an on time" {
+  tab = open_drill("Blackout")
+  go_to(tab, 20_000)
+  repair(tab)
+  tab.press("r")
+  for source in ["Roof GPS", "Longwave radio"] { tab.click("Lie: {source}") }
+  for _ in 0..2 {
+    tab.press("r")
+    expect tally(tab) == "8 1 10 4" and cautions(tab)[0] == ""
+    expect filings_with(tab, was_on_time) == [9, 10, 11]
+    expect receipts_with(tab, was_on_time) == [9, 10, 11]
+    expect download(tab)[11]
+      == "11,Reyes v. Bright Dairy,Civil,00:00:00.091,23:59:58.744,00:00:01.446,Uncertain,00:00:00.173,00:00:00.860,No,Late,Stamped while unsynchronized; On time in an earlier review"
+  }
+
+  for source in ["Roof GPS", "Longwave radio"] { tab.click("Lie: {source}") }
+  tab.press("r")
+  expect tally(tab) == "11 3 5 0"
+  expect filings_with(tab, was_on_time).is_empty() and receipts_with(tab, was_on_time).is_empty()
+}
+
+test "an honest review can take back an on time too, until it's wound back" {
+  tab = open_drill("Blackout")
+  go_to(tab, 1000)
+  repair(tab)
+  tab.press("r")
+  go_to(tab, 20_000)
+  tab.press("r")
+  expect tab.count("State v. Okafor: Uncertain") == 1 and filings_with(tab, was_on_time) == [12]
+  go_to(tab, 19_000)
+  expect tab.count("State v. Okafor: On time") == 1 and cautions(tab)[11] == unsynchronized
 }
