@@ -8,14 +8,19 @@ import ./sim/station { Office }
 type Step = review | file(Office) | flip_plug(Office) | conspire(Lie) | play(u8) | wind_back(u8)
 type Steps = List<Step> where it.size <= 24
 
-// What an onlooker saw of a review: the numbers of the filings whose server it skipped.
-data Seen { at: Int, skipped: List<Int> }
+// What an onlooker saw of a review: the numbers of the filings whose server it skipped, and of
+// those that it called on time.
+data Seen { at: Int, skipped: List<Int> = [], on_time: List<Int> = [] }
 
 fn watch_review(replay: Replay) -> Seen {
-  var seen = Seen { at: replay.night.now, skipped: [] }
+  var seen = Seen { at: replay.night.now }
   for receipt in receipts_of(replay.night) {
     server = replay.night.stations[Int(receipt.office)].server
-    if not server.clock.is_synchronized() { seen.skipped.push(receipt.filing.number) }
+    if not server.clock.is_synchronized() {
+      seen.skipped.push(receipt.filing.number)
+    } else if receipt.verdict() == :on_time {
+      seen.on_time.push(receipt.filing.number)
+    }
   }
 
   seen
@@ -27,6 +32,10 @@ fn cautions_from(reviews: [Seen], receipt: Receipt) -> Text {
   if not receipt.filing.was_synchronized { cautions.push("Stamped while unsynchronized") }
   if reviews.last() is some(last) and last.skipped.has(number) {
     cautions.push("Skipped by the last review")
+  }
+
+  if receipt.verdict() != :on_time and reviews.any(seen => seen.on_time.has(number)) {
+    cautions.push("On time in an earlier review")
   }
 
   cautions.join("; ")
