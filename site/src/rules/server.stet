@@ -67,6 +67,8 @@ pub type Server {
   // misled when it made them.
   pub readonly reviews: List<Review> = [],
   pub readonly was_misled_at_review: Bool = false,
+  // Whether any of its reviews so far has called each of those filings on time.
+  pub readonly ever_on_time: List<Bool> = [],
   // How many filings it had at the last review if that skipped it, and otherwise 0.
   pub readonly skipped_filings: Size = 0,
 }
@@ -86,10 +88,15 @@ pub type Server {
     995 * counted <= (@now - filing.arrived) * 1_000_000 <= 1005 * counted
   }
   claim @reviews.size <= @filings.size
+  // No "on time" that a review has given is ever forgotten.
+  claim @ever_on_time.size == @reviews.size
+  claim every i, review in @reviews { if review.verdict() == :on_time { @ever_on_time[i] } }
+  claim every method { every i, was in old @ever_on_time { if was { @ever_on_time.get(i) == true } } }
   claim every i, review in @reviews { @filings[i].is_safe_with(review, @was_misled_at_review) }
   claim every method except [review] {
     @reviews == old @reviews
       and @was_misled_at_review == old @was_misled_at_review
+      and @ever_on_time == old @ever_on_time
       and @skipped_filings == old @skipped_filings
   }
   // A filing is never changed or dropped once it's stamped, so it keeps its first verdict.
@@ -213,6 +220,7 @@ pub fn Server.review(edit self) {
   @skipped_filings = 0
   @reviews = @filings.map(filing => review_of(filing.possible, @clock.look_back(filing.count)))
   @was_misled_at_review = @is_misled
+  @ever_on_time = List.filled_by(@reviews.size, i => @ever_on_time.get(i) == true or @reviews[i].verdict() == :on_time)
 }
 
 // It's that server with new reviews and no other change. If that was unsynchronized, it has only
@@ -224,6 +232,9 @@ pub spec fn Server.is_review_of(self, before: Server) -> Bool {
     and (@now, @drift, @is_misled) == (before.now, before.drift, before.is_misled)
     and @clock == before.clock
     and @filings == before.filings
+    and every i, review in @reviews {
+      @ever_on_time[i] == (before.ever_on_time.get(i) == true or review.verdict() == :on_time)
+    }
 }
 
 // Every filing's review is of its first range and a look back from now.

@@ -13,12 +13,15 @@ pub data Receipt {
   review: Review?,
   // Whether it had come by the last review, and that skipped its server.
   was_skipped: Bool,
+  // Whether any review so far has called it on time.
+  was_ever_on_time: Bool,
 }
 
 // A reason for the clerk to look twice at a verdict.
 pub table Caution | label: Str {
   unsynchronized | "Stamped while unsynchronized"
   skipped | "Skipped by the last review"
+  once_on_time | "On time in an earlier review"
 }
 
 // The range that stands.
@@ -42,6 +45,7 @@ pub fn Receipt.needs(self, caution: Caution) -> Bool {
   match caution {
     :unsynchronized => not @filing.was_synchronized
     :skipped => @was_skipped
+    :once_on_time => @was_ever_on_time and @verdict() != :on_time
   }
 }
 
@@ -67,6 +71,7 @@ pub fn receipts_of(night: Night) -> List<Receipt> {
           and receipt.review == station.server.reviews.get(i)
           and receipt.needs(:unsynchronized) == not filing.was_synchronized
           and receipt.needs(:skipped) == (i < station.server.skipped_filings)
+          and receipt.needs(:once_on_time) == (station.server.ever_on_time.get(i) == true and receipt.verdict() != :on_time)
       }
     }
   }
@@ -100,6 +105,7 @@ pub fn receipts_of(night: Night) -> List<Receipt> {
         filing,
         review: station.server.reviews.get(i),
         was_skipped: i < station.server.skipped_filings,
+        was_ever_on_time: station.server.ever_on_time.get(i) == true,
       })
     }
   }

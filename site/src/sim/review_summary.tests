@@ -132,6 +132,7 @@ test "whatever was done, a review is logged truly and changes nothing but the re
         expect (server.now, server.drift, server.is_misled)
           == (old_server.now, old_server.drift, old_server.is_misled)
         expect server.reviews == old_server.reviews
+          and server.ever_on_time == old_server.ever_on_time
         expect server.was_misled_at_review == old_server.was_misled_at_review
         expect server.skipped_filings == server.filings.size
       }

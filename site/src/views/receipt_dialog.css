@@ -17,7 +17,7 @@ dl { display: grid; grid-template-columns: 1fr 1fr; gap: 0.6rem; margin: 0 }
 dd { margin: 0; font-size: 1.05rem }
 .comparison { grid-auto-flow: column; grid-template-rows: repeat(3, auto) }
 .verdict { color: var(--tone) }
-.contradicted strong { color: var(--doubt) }
+.contradicted strong, .caution strong { color: var(--doubt) }
 .reason { text-wrap: balance }
 .overshoot { color: var(--doubt) }
 .miscalled { color: var(--wrong) }

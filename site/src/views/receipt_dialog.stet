@@ -5,7 +5,7 @@ import ../rules/review { Review }
 import ../rules/server { Filing }
 import ../rules/span { Span }
 import ../rules/verdict { deadline, judge }
-import ../sim/receipt { Receipt }
+import ../sim/receipt { Caution, Receipt }
 import ./filing_track { FilingTrack, around_midnight }
 import ./marks { Axis }
 
@@ -39,6 +39,12 @@ pub view ReceiptDialog(receipt: Receipt, on.close) {
         }
       </dl>
       if receipt.review is some(review) { <Comparison filing={@filing} review={review}/> }
+      if receipt.needs(:once_on_time) {
+        <p class="caution">
+          <strong>"{Caution.once_on_time.label}. "</strong>
+          "The server can't know which review was right, so its latest verdict stands."
+        </p>
+      }
       <p class="reason">{reason(@possible)}</p>
       if @overshoot != 0 {
         <p class="overshoot">
