@@ -1,5 +1,5 @@
 import test_tabs { css, wait }
-import ./helpers { go_to, open_drill, true_time }
+import ./helpers { go_to, open_drill, tally, true_time }
 
 with test_tabs
 
@@ -111,4 +111,40 @@ test "however the night moves, the focus never slides to another line" {
     expect focused.all(time => time == line)
     if line < "23:56:40" and tab.texts(css("#log button")).has(line) { expect focused.size == 1 }
   }
+}
+
+test "a lie that filings came during is still listed once it's wound back" {
+  tab = open_drill("Calm night")
+  go_to(tab, -10_000)
+  for source in ["National lab", "State network"] { tab.click("Lie: {source}") }
+  for (time, size) in [(-1000, "1200"), (1000, "0")] {
+    go_to(tab, time)
+    tab.type("Size of lie: Roof GPS", size)
+  }
+
+  go_to(tab, -5000)
+  expect tab.texts(css("#ahead li"))
+    == ["00:00:01 Roof GPS tells the truth again.", "23:59:59 Roof GPS lies by +1.200 s."]
+  go_to(tab, 20_000)
+  expect tally(tab) == "9 0 10 4"
+}
+
+test "a drag that's still to come is listed once, unless a filing comes during it" {
+  tab = open_drill("Calm night")
+  for (time, slider, value) in [
+    (-8000, "Size of lie: Roof GPS", "500"),
+    (-7000, "Size of lie: Roof GPS", "1200"),
+    (-1000, "Drift: Civil", "-4"),
+    (1000, "Drift: Civil", "3"),
+  ] {
+    go_to(tab, time)
+    tab.type(slider, value)
+  }
+
+  go_to(tab, -10_000)
+  expect tab.texts(css("#ahead li")) == [
+    "00:00:01 Civil now drifts by +3 ms/s.",
+    "23:59:59 Civil now drifts by −4 ms/s.",
+    "23:59:53 Roof GPS lies by +1.200 s.",
+  ]
 }
