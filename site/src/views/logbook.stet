@@ -2,6 +2,7 @@
 import ../console
 import ../format
 import ../sim/night { Action, Event, LogEntry, jump_size }
+import ../sim/replay { Replay }
 import ../sim/station { Office }
 
 // Moves of one slider that are this close together count as one drag.
@@ -11,8 +12,7 @@ const drag_pause = 3000
 data Line { key position: Int, entry: LogEntry }
 
 pub view Logbook() {
-  live moves = console.replay.moves.map(move => LogEntry { at: move.at, event: :did(move.action) })
-  live ahead = lines_of(@moves).filter(line => line.entry.at > console.now)
+  live ahead = lines_ahead(console.replay)
   live past =
     lines_of(console.replay.night.log).filter(line => line.entry.event is not :did(:file(_, _)))
 
@@ -49,6 +49,12 @@ view Lines(lines: List<Line>) {
       </li>
     }
   </ol>
+}
+
+// The technician's moves that are still to come.
+fn lines_ahead(replay: Replay) -> List<Line> {
+  moves = replay.moves.map(move => LogEntry { at: move.at, event: :did(move.action) })
+  lines_of(moves).filter(line => line.entry.at > replay.night.now)
 }
 
 // Keeps only where each drag of a slider ended, or stood when a filing came or anything else
