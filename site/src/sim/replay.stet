@@ -8,8 +8,11 @@ pub type Replay {
   pub readonly drill: Drill,
   // What the technician did. After a rewind, some of these are still to come.
   pub readonly moves: List<Cue> = [],
+  // How long the night's log was when each of those was made, as it will be again in a replay.
+  pub readonly log_positions: List<Int> = [],
   pub readonly night: Night,
 }
+  claim @log_positions.size == @moves.size
   claim night_start <= @night.now <= night_end
   // Only winding back can undo a filing.
   claim every method {
@@ -71,6 +74,8 @@ pub fn Replay.act(edit self, action: Action) {
 
   now = @night.now
   @moves.retain(move => move.at <= now)
+  @log_positions.truncate(@moves.size)
   @moves.push(Cue { at: now, action })
+  @log_positions.push(@night.log.size)
   @night.apply(action)
 }

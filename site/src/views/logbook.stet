@@ -8,7 +8,7 @@ import ../sim/station { Office }
 // Moves of one slider that are this close together count as one drag.
 const drag_pause = 3000
 
-// A line keeps its position as others come and go, and so keeps the focus.
+// A line keeps its position in the night's log as others come and go, and so keeps the focus.
 data Line { key position: Int, entry: LogEntry }
 
 pub view Logbook() {
@@ -51,27 +51,40 @@ view Lines(lines: List<Line>) {
   </ol>
 }
 
+fn lines_of(log: [LogEntry]) -> List<Line> {
+  merge_drags(List.filled_by(log.size, position => Line { position, entry: log[position] }))
+}
+
 // The technician's moves that are still to come.
 fn lines_ahead(replay: Replay) -> List<Line> {
-  moves = replay.moves.map(move => LogEntry { at: move.at, event: :did(move.action) })
-  lines_of(moves).filter(line => line.entry.at > replay.night.now)
+  var lines = List<Line>()
+  for i, move in replay.moves {
+    if move.at <= replay.night.now { continue }
+    entry = LogEntry { at: move.at, event: :did(move.action) }
+    lines.push(Line { position: replay.log_positions[i], entry })
+  }
+
+  merge_drags(lines)
 }
 
 // Keeps only where each drag of a slider ended, or stood when a filing came or anything else
 // happened.
-fn lines_of(entries: [LogEntry]) -> List<Line> {
+fn merge_drags(lines: [Line]) -> List<Line> {
   var kept = List<Line>()
-  for position, entry in entries {
-    if entries.get(position + 1) is some(next) and is_one_drag(entry, next) { continue }
-    kept.push(Line { position, entry })
+  for i, line in lines {
+    if lines.get(i + 1) is some(next) and is_one_drag(line, next) { continue }
+    kept.push(line)
   }
 
   kept
 }
 
-fn is_one_drag(first: LogEntry, next: LogEntry) -> Bool {
-  if next.at - first.at > drag_pause { return false }
-  match (first.event, next.event) {
+fn is_one_drag(first: Line, next: Line) -> Bool {
+  if next.position != first.position + 1 or next.entry.at - first.entry.at > drag_pause {
+    return false
+  }
+
+  match (first.entry.event, next.entry.event) {
     (:did(:drag_lie(a, _)), :did(:drag_lie(b, _))) => a == b
     (:did(:set_drift(a, _)), :did(:set_drift(b, _))) => a == b
     else => false
