@@ -53,6 +53,47 @@ async function checkConspiracy(page, expect) {
   await page.click("Close")
 }
 
+// Finds one of each kind of mark that the diagrams are drawing, whatever it is. That's any element
+// in them with nothing inside it, and any ::before or ::after.
+const findMarks = page => page.run(() => {
+  const marks = new Map()
+  document.querySelectorAll(".track, .track *, .chart svg *").forEach((element, i) => {
+    element.dataset.mark = i
+    const kind = [element.localName, ...element.classList].join(".")
+    const parts = ["::before", "::after"].filter(it => getComputedStyle(element, it).content !== "none")
+
+    // A bar that's wholly off its axis is only an arrowhead.
+    if (!element.hasChildNodes() && element.style.width !== "0%") parts.push("")
+    for (const part of parts) marks.set(kind + part, { element: `[data-mark="${i}"]`, part })
+  })
+  return [...marks]
+})
+
+// A mark has to show among the others, and also alone, or it might only be a hole in one of them.
+async function checkNewMarks(page, expect, seen) {
+  const none = hide(".track *, .track ::before, .track ::after, .track::after, .chart svg *")
+  for (const [kind, { element, part }] of await findMarks(page)) {
+    if (seen.has(kind)) continue
+    seen.add(kind)
+    const box = await boxOf(page, element, -10)
+    const alone = `${none} :root ${element}${element}${part} { visibility: visible !important }`
+    expect(differ(await page.pixels(box), await page.pixels(box, hide(element + part))), `${kind} shows`)
+    expect(differ(await page.pixels(box, none), await page.pixels(box, alone)), `${kind} shows alone`)
+  }
+}
+
+// An unrepaired blackout has ranges that run off their axes, and a review adds the first ranges.
+async function checkEveryMark(page, expect) {
+  const seen = new Set()
+  for (const presses of [["Conspiracy"], ["Blackout"], ["Remove: Public pool", "Remove: State network", "Review verdicts"]]) {
+    await page.click(...presses)
+    await page.goTo(20_000)
+    await checkNewMarks(page, expect, seen)
+  }
+
+  expect(seen.has("span.bar.range.runs-before::before") && seen.has("span.bar.first"), "the marks were found")
+}
+
 async function checkPlaybackBar(page, expect) {
   await page.resize(1440, 900)
   await page.run(() => scrollTo(0, 450))
@@ -71,6 +112,7 @@ for (const scheme of ["light", "dark"]) {
 
     await page.resize(1440, 1200)
     await checkConspiracy(page, expect)
+    await checkEveryMark(page, expect)
     await checkPlaybackBar(page, expect)
   })
 }
