@@ -16,3 +16,10 @@ polygon.adrift { fill: var(--doubt); opacity: 0.35 }
 polyline { stroke: var(--sky); stroke-width: 2; stroke-linejoin: round }
 .truth { stroke: var(--ivory); opacity: 0.5 }
 .midnight { stroke: var(--brass); stroke-dasharray: 3 3 }
+
+/* An <svg> keeps its own colors when they're forced, so its faint marks are made stronger. */
+@media (forced-colors: active) {
+  polygon, polygon.adrift { opacity: 0.55 }
+  polyline { stroke: white }
+  .truth { opacity: 1; shape-rendering: crispEdges }
+}

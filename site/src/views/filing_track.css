@@ -36,3 +36,8 @@
 @keyframes stamp {
   from { scale: 1 2.5; background: var(--tone) }
 }
+
+@media (forced-colors: active) {
+  .deadline, .arrival { background: CanvasText }
+  .deadline { width: 2px }
+}

@@ -19,3 +19,8 @@
 
 .axis { position: relative; height: 1.1rem; white-space: nowrap }
 .zero { color: var(--ivory) }
+
+/* Forced colors wipe out every background that isn't a system color. */
+@media (forced-colors: active) {
+  .runs-before::before, .runs-after::after { background: CanvasText }
+}

@@ -101,3 +101,9 @@ fieldset { flex-direction: row; margin: 0; padding: 0; border: 0 }
   .lane { grid-template: "name side" "track track" / 1fr 14.5rem; gap: 0.3rem }
   .lane:has(.name) { margin-top: 0.7rem }
 }
+
+/* Forced colors wipe out every background that isn't a system color. */
+@media (forced-colors: active) {
+  .step { background: CanvasText; opacity: 0.5 }
+  .step.majority, .best { background: Highlight; opacity: 1 }
+}

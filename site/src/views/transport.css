@@ -7,7 +7,8 @@
   padding: 0.5rem 1rem;
   border: 1px solid color-mix(in srgb, var(--brass) 35%, var(--panel));
   border-radius: 12px;
-  background: linear-gradient(100deg, #27261f, var(--panel) 35%);
+  /* Forced colors drop the gradient, and then the color under it keeps the bar opaque. */
+  background: linear-gradient(100deg, #27261f, var(--panel) 35%) var(--panel);
   box-shadow: 0 0 14px 8px var(--night);
 }
 
