@@ -7,17 +7,8 @@ It's a simulation that runs in the browser, with no server. It's written in Stet
 experimental, and has only been tried in Chromium.
 
     stet run --watch    # serves the page, and prints its address
-    stet test
+    stet test --scripts # the script looks at forced colors, in Chromium
     stet prove
-
-## An open question
-
-**May "Set clock" take a clock back past a stamp that it has already given?** The ticket has the
-reading go straight to the time that it's steering for, but the brief says that a server's stamps
-never run backward, and the next filing would get an earlier stamp than the last. So in just that
-case the clock goes back only as far as its last stamp, works off the rest gently, and says so.
-The other way to keep the brief's rule is to set the clock all the way and repeat the last stamp
-until it catches up, but then a receipt wouldn't show what the clock read.
 
 ## Using it
 
@@ -32,6 +23,10 @@ until it catches up, but then a receipt wouldn't show what the clock read.
 - **Review the verdicts** after a repair, and download the clerk's report.
 - **Wind the night back** and try something else. "How it works" explains the rest, and lists the keys.
 
+A touch that scrolls the page does nothing else, wherever it starts. So a slider waits until the
+finger has gone sideways, or has lifted without scrolling. In forced colors (high contrast), light or
+dark, every mark in the diagrams still shows, and the playback bar is opaque.
+
 ## Setting a clock
 
 "Set clock" on a server's card is a repair like the others: it's logged and replayed, winding back
@@ -40,8 +35,9 @@ past it undoes it, and every server polls at once. Nothing else sets a clock.
 - If that poll leaves the server synchronized, its reading goes straight to the middle of the solid
   range under Result, and its Correction is "none". It goes by its sources and never by the true
   time, so a misled server is set wrong.
-- But it never goes back past its last filing's stamp. It stops there, and corrects the rest gently.
-  Once the time that it's steering for has reached that stamp, another press sets it all the way.
+- But stamps never run backward, so it never goes back past its last filing's stamp. It stops there,
+  says so, and corrects the rest gently. Once the time that it's steering for has reached that stamp,
+  another press sets it all the way.
 - With no majority, the clock isn't set, and it finishes any correction that it had.
 
 A notice and the logbook say how far the reading moved, in the whole milliseconds that the card
@@ -75,7 +71,17 @@ Reviews have limits:
   for each second, so a prompt review settles more, and notices more.
 
 "Download report" saves a CSV file for the clerk, with a row for every filing so far, by number,
-whatever the docket is showing. It leaves out the true times and who was miscalled.
+whatever the docket is showing. It leaves out the true times and who was miscalled. Its last column,
+"Cautions", has each of these that's true of the filing, in this order and joined by "; ".
+
+- **"Stamped while unsynchronized":** its server had no majority when it came, as its receipt says.
+- **"Skipped by the last review":** it had come before the latest review, and that review skipped
+  its server, even if an earlier one didn't.
+- **"On time in an earlier review":** some review called it on time, and the verdict that stands
+  isn't on time. A server can't know which review was right, so that verdict is kept. The receipt
+  gives this caution too.
+
+Winding back past a review undoes its part in them.
 
 ## The rules
 
@@ -133,8 +139,12 @@ And these are proved of reviews:
 - **A filing that was first called on time is never called late,** even by a misled server.
 - **A review changes no clock, no stamp, and no first range or verdict,** and doesn't poll.
 - **Each synchronized server reviews all its filings afresh,** with just the look back and the three
-  cases given above, and the usual rule gives the verdict. An unsynchronized one is left as it was.
-  No other move changes a review, and nor does time passing. It's remembered for a replay.
+  cases given above, and the usual rule gives the verdict. An unsynchronized one only notes that
+  its filings were skipped. No other move changes a review, and nor does time passing. It's
+  remembered for a replay.
+- **A server never forgets that a review called a filing on time,** unless the night is wound back.
+- **Each filing's cautions follow its server's notes,** by the three rules above. Only a review
+  changes those notes. That the report and the receipt then print them is only tested.
 
 And these of setting a clock:
 
@@ -166,6 +176,11 @@ These are only tested:
 - What "Set clock" says of how far the reading moved.
 - The receipts' order and titles.
 - What a review says of who was skipped and how many verdicts differ, and all that's in the report.
+  The cautions of generated nights, with rewinds, are compared with a record of every review.
+- That the drags still to come are just those that the logbook will list once they've played.
+- That a touch which scrolls does nothing else, with Chromium's emulated finger and no real phone.
+  That a tap to stop a gliding page moves no slider was only tried by hand.
+- That each kind of mark has a contrast of 3 to 1 in Chromium's two schemes of forced colors.
 - All that the page shows and does: its figures, tallies, bars, charts, docket, logbook and controls.
 
 ## Where the brief was silent
@@ -190,7 +205,8 @@ These are only tested:
 - A false majority does fool a server, and losing that majority isn't enough: a misled server that
   hears no honest source stays misled, unless its range happens to widen over the true time. The
   page marks the verdicts that this makes wrong as miscalled, and only a review revises them.
-- Only a first verdict of "on time" is protected. One that a review gave can be made late by the next.
+- Only a first verdict of "on time" is protected. One that a review gave can be made late by the next,
+  with a caution.
 - A review's count of the verdicts that differ is for the whole docket, so it includes those that a
   skipped server changed earlier. The docket marks them "changed", and its Review filter finds them.
 - "Set clock" has no key, and can be pressed with no majority, when it still polls and is logged.
@@ -200,7 +216,8 @@ These are only tested:
   arrow of its own. The docket says that it scrolls whenever it does.
 - Servers poll every 4 seconds, and at once after any fault or repair. Drift (up to 4 ms a second)
   and corrections are far larger than in life, so that they show in a few minutes.
-- The logbook lists a drag of a slider where it ended, and wherever it stood when a filing came.
+- The logbook lists a drag of a slider where it ended, and wherever it stood when a filing came or
+  anything else was logged. After a rewind, the moves to come list it in the same places.
 - Winding back runs the night again from its start. Your later moves are played again, until you
   make a new one, which drops them. Moves aren't saved, so a reload loses them, and there's no undo.
 
@@ -208,6 +225,7 @@ These are only tested:
 
 In site/src, rules/ has the algorithm, the clock, the verdict and the review, and sim/ has the sources
 and the night. report.stet writes the report, console.stet has the page's state, and views/ draws it.
+Every slider is views/slider.stet, since the browser's own moves when the page is scrolled from it.
 
 The page uses Stet's look, icons, tabs, dialogs, toasts, tooltips, shortcuts and data table. It
 leaves out extra/zoomable, since the diagrams are read on scales that they share, and extra/panes,

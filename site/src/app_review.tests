@@ -191,7 +191,12 @@ test "a reviewed receipt fits a phone" {
 test "the help explains reviews and their limits, and lists the key" {
   tab = open_drill("Calm night")
   tab.click("How it works")
-  for words in ["A misled server reviews wrongly", "goes unnoticed", "Review verdicts"] {
+  for words in [
+    "A misled server reviews wrongly",
+    "goes unnoticed",
+    "The report cautions the clerk",
+    "Review verdicts",
+  ] {
     expect tab.has_text(css("dialog"), words)
   }
 }

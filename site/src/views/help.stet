@@ -50,6 +50,15 @@ pub view Help(on.close) {
         "A misled server reviews wrongly, so repair it and review again. "
         "A false first range that overlaps the look back goes unnoticed, which is likelier the longer you wait."
       </Topic>
+      <Topic title="The report cautions the clerk.">
+        "Its last column says if a filing was stamped while unsynchronized, or skipped by the last review. "
+        "It also says if an earlier review called it on time and the verdict that stands doesn't, and so does the receipt. "
+        "A server can't know which review was right, so it keeps the latest."
+      </Topic>
+      <Topic title="Winding back keeps your moves.">
+        "The logbook lists those that will play again, with a drag where it ended and wherever it stood when a filing came. "
+        "A new move drops them. Scrolling never does: on a touch screen, a slider moves only if you tap it or drag it sideways."
+      </Topic>
       <p class="caption">
         "An arrowhead on a bar means that it goes on past the axis. "
         "Drift, lag and corrections are far larger than in life, so that they show in a few minutes."
