@@ -40,10 +40,7 @@ pub view ReceiptDialog(receipt: Receipt, on.close) {
       </dl>
       if receipt.review is some(review) { <Comparison filing={@filing} review={review}/> }
       if receipt.needs(:once_on_time) {
-        <p class="caution">
-          <strong>"{Caution.once_on_time.label}. "</strong>
-          "The server can't know which review was right, so its latest verdict stands."
-        </p>
+        <p class="caution"><strong>"{Caution.once_on_time.label}."</strong></p>
       }
       <p class="reason">{reason(@possible)}</p>
       if @overshoot != 0 {
