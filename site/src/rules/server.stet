@@ -90,8 +90,14 @@ pub type Server {
   claim @reviews.size <= @filings.size
   // No "on time" that a review has given is ever forgotten.
   claim @ever_on_time.size == @reviews.size
-  claim every i, review in @reviews { if review.verdict() == :on_time { @ever_on_time[i] } }
-  claim every method { every i, was in old @ever_on_time { if was { @ever_on_time.get(i) == true } } }
+  claim every i, review in @reviews {
+    if review.verdict() == :on_time { @ever_on_time[i] }
+  }
+  claim every method {
+    every i, was in old @ever_on_time {
+      if was { @ever_on_time.get(i) == true }
+    }
+  }
   claim every i, review in @reviews { @filings[i].is_safe_with(review, @was_misled_at_review) }
   claim every method except [review] {
     @reviews == old @reviews
@@ -220,13 +226,19 @@ pub fn Server.review(edit self) {
   @skipped_filings = 0
   @reviews = @filings.map(filing => review_of(filing.possible, @clock.look_back(filing.count)))
   @was_misled_at_review = @is_misled
-  @ever_on_time = List.filled_by(@reviews.size, i => @ever_on_time.get(i) == true or @reviews[i].verdict() == :on_time)
+  @ever_on_time = List.filled_by(
+    @reviews.size,
+    i => @ever_on_time.get(i) == true or @reviews[i].verdict() == :on_time,
+  )
 }
 
 // It's that server with new reviews and no other change. If that was unsynchronized, it has only
 // noted that all its filings were skipped.
 pub spec fn Server.is_review_of(self, before: Server) -> Bool {
-  if not before.clock.is_synchronized() { return self == Server { ..before, skipped_filings: before.filings.size } }
+  if not before.clock.is_synchronized() {
+    return self == Server { ..before, skipped_filings: before.filings.size }
+  }
+
   @has_just_reviewed()
     and @skipped_filings == 0
     and (@now, @drift, @is_misled) == (before.now, before.drift, before.is_misled)

@@ -83,12 +83,11 @@ pub spec fn carries_on(before: [Station], after: [Station]) -> Bool {
 }
 
 spec fn keeps_reviews(before: [Station], after: [Station]) -> Bool {
-  after.size == before.size
-    and every i, station in before {
-      after[i].server.reviews == station.server.reviews
-        and after[i].server.ever_on_time == station.server.ever_on_time
-        and after[i].server.skipped_filings == station.server.skipped_filings
-    }
+  after.size == before.size and every i, station in before {
+    after[i].server.reviews == station.server.reviews
+      and after[i].server.ever_on_time == station.server.ever_on_time
+      and after[i].server.skipped_filings == station.server.skipped_filings
+  }
 }
 
 spec fn misleads_none(before: [Station], after: [Station]) -> Bool {

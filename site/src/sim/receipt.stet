@@ -19,9 +19,9 @@ pub data Receipt {
 
 // A reason for the clerk to look twice at a verdict.
 pub table Caution | label: Str {
-  unsynchronized | "Stamped while unsynchronized"
-  skipped | "Skipped by the last review"
-  once_on_time | "On time in an earlier review"
+  unsynchronized  | "Stamped while unsynchronized"
+  skipped         | "Skipped by the last review"
+  once_on_time    | "On time in an earlier review"
 }
 
 // The range that stands.
@@ -71,7 +71,8 @@ pub fn receipts_of(night: Night) -> List<Receipt> {
           and receipt.review == station.server.reviews.get(i)
           and receipt.needs(:unsynchronized) == not filing.was_synchronized
           and receipt.needs(:skipped) == (i < station.server.skipped_filings)
-          and receipt.needs(:once_on_time) == (station.server.ever_on_time.get(i) == true and receipt.verdict() != :on_time)
+          and receipt.needs(:once_on_time)
+            == (station.server.ever_on_time.get(i) == true and receipt.verdict() != :on_time)
       }
     }
   }
