@@ -148,3 +148,20 @@ test "a drag that's still to come is listed once, unless a filing comes during i
     "23:59:53 Roof GPS lies by +1.200 s.",
   ]
 }
+
+test "a drag is also listed where it lost the majority, in the log and in the moves to come" {
+  tab = open_drill("Calm night")
+  go_to(tab, -60_000)
+  for source in ["State network", "Public pool"] { tab.click("Vanish: {source}") }
+  go_to(tab, -50_000)
+  for size in ["50", "1200", "1300", "1500"] { tab.type("Size of lie: Roof GPS", size) }
+  expect tab.texts(css("#log span"))[..4] == [
+    "Roof GPS lies by +1.500 s.",
+    "Unsynchronized: Civil, Criminal, Appeals.",
+    "Roof GPS lies by +1.200 s.",
+    "Public pool vanishes.",
+  ]
+  go_to(tab, -55_000)
+  expect tab.texts(css("#ahead span"))
+    == ["Roof GPS lies by +1.500 s.", "Roof GPS lies by +1.200 s."]
+}

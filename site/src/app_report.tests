@@ -1,16 +1,9 @@
 import test_tabs { BrowserTab, css, role }
-import ./helpers { go_to, open_drill, repair, tally }
+import ./helpers { cautions, download, download_text, go_to, open_drill, repair, tally }
 
 with test_tabs
 
 const header = "No.,Filing,Server,Stamped,First earliest,First latest,First verdict,Reviewed earliest,Reviewed latest,Contradicted,Verdict,Cautions"
-
-fn download(tab: BrowserTab) -> List<Text> {
-  tab.click("Download report")
-  file = tab.downloads().last() else panic("nothing was downloaded")
-  expect file.name == "filings-report.csv"
-  file.text().lines().map(line => "{line}")
-}
 
 test "the report has every filing by number, whatever the docket is showing" {
   tab = open_drill("Conspiracy")
@@ -44,14 +37,28 @@ test "before the first filing, the report is its header alone" {
   expect download(tab)[1].starts_with("1,Your filing,Civil,23:56:00.700,")
 }
 
+test "the report's lines end in CR LF, and no cell is quoted or could be taken for a formula" {
+  tab = open_drill("Conspiracy")
+  go_to(tab, 20_000)
+  repair(tab)
+  tab.click("File now: Civil")
+  tab.click("Review verdicts")
+  text = download_text(tab)
+  lines = text.lines()
+  expect lines.size == 21 and text == lines.join("\r\n") + "\r\n"
+  expect lines[20]
+    == "20,Your filing,Civil,00:00:21.178,00:00:19.895,00:00:20.135,Late,00:00:19.895,00:00:20.135,No,Late,"
+  expect not text.has('"')
+  for line in lines {
+    for cell in line.split(',') {
+      expect not ["=", "+", "-", "@"].any(sign => cell.starts_with(sign))
+    }
+  }
+}
+
 const unsynchronized = "Stamped while unsynchronized"
 const skipped = "Skipped by the last review"
 const was_on_time = "On time in an earlier review"
-
-// The last cell of each filing's row.
-fn cautions(tab: BrowserTab) -> List<Text> {
-  download(tab)[1..].map(line => "{line.cut_last(',').1 else panic("the row has one cell")}")
-}
 
 fn filings_with(tab: BrowserTab, caution: Str) -> List<Int> {
   var numbers = List<Int>()

@@ -69,6 +69,23 @@ test "a tap on a slider's track takes the handle there" {
   expect tab.texts(css(".drift"))[0] == "Drift −2 ms/s"
 }
 
+test "a finger starts a lie only from the source's handle, and not from the rest of its lane" {
+  slider = "Size of lie: Roof GPS"
+  tab = open_phone()
+  tab.click("Calm night")
+  logged = tab.texts(css("#log span"))
+
+  // The finger goes through the slider to the track, so that's its target, 20% along the slider.
+  track = css("#source-gps .track")
+  (inner, outer) = (tab.bounding_box(slider), tab.bounding_box(track))
+  along = (inner.x + 0.2 * inner.width - outer.x) / outer.width
+  expect not swipe(tab, track, along, [])
+  expect not swipe(tab, track, along, [(-40.0, 0.0)])
+  expect tab.value(slider) == "0" and tab.texts(css("#log span")) == logged
+  expect not swipe(tab, slider, 0.5, [(60.0, 0.0)])
+  expect tab.texts(css("#log span"))[0] == "Roof GPS lies by +0.700 s."
+}
+
 // The fields and sliders are read off the page, so one that's added later is tried too.
 test "a swipe up or down from any kind of control scrolls, and does nothing else" {
   set_time_limit(240s)

@@ -29,3 +29,18 @@ pub fn repair(tab: BrowserTab) {
   tab.click("Remove: Public pool")
   tab.click("Remove: State network")
 }
+
+pub fn download_text(tab: BrowserTab) -> Text {
+  tab.click("Download report")
+  file = tab.downloads().last() else panic("nothing was downloaded")
+  expect file.name == "filings-report.csv"
+  file.text()
+}
+
+// The report's lines. The first is its header, so a filing's row is at its number.
+pub fn download(tab: BrowserTab) -> List<Text> { download_text(tab).lines().map(line => "{line}") }
+
+// The last cell of each filing's row.
+pub fn cautions(tab: BrowserTab) -> List<Text> {
+  download(tab)[1..].map(line => "{line.cut_last(',').1 else panic("the row has one cell")}")
+}
