@@ -2,6 +2,7 @@
 // the filings that it has stamped.
 import ./marzullo { is_ruled_out, majority_of, votes_for }
 import ./review { Review, review_of }
+import ./review_record { ReviewRecord }
 import ./server_clock { ServerClock, is_wider }
 import ./span { Span }
 import ./verdict { Verdict, judge }
@@ -63,14 +64,7 @@ pub type Server {
   // Whether, the last time that it synchronized, a majority of its sources ruled out the true time,
   // and no reply since has held it.
   pub readonly is_misled: Bool = false,
-  // Its last review of each filing that it had by then, in the same order, and whether it was
-  // misled when it made them.
-  pub readonly reviews: List<Review> = [],
-  pub readonly was_misled_at_review: Bool = false,
-  // Whether any of its reviews so far has called each of those filings on time.
-  pub readonly ever_on_time: List<Bool> = [],
-  // How many filings it had at the last review if that skipped it, and otherwise 0.
-  pub readonly skipped_filings: Size = 0,
+  pub readonly review_record: ReviewRecord = ReviewRecord {},
 }
   // Its stamps never run backward.
   claim every later in 0..@filings.size {
@@ -87,24 +81,17 @@ pub type Server {
     counted = @clock.count - filing.count
     995 * counted <= (@now - filing.arrived) * 1_000_000 <= 1005 * counted
   }
-  claim @reviews.size <= @filings.size
-  // No "on time" that a review has given is ever forgotten.
-  claim @ever_on_time.size == @reviews.size
-  claim every i, review in @reviews {
-    if review.verdict() == :on_time { @ever_on_time[i] }
+  claim @review_record.notes.size <= @filings.size
+  claim every i, note in @review_record.notes {
+    @filings[i].is_safe_with(note.review, @review_record.was_misled)
   }
+  // No "on time" that a review has given is ever forgotten.
   claim every method {
-    every i, was in old @ever_on_time {
-      if was { @ever_on_time.get(i) == true }
+    every i, note in old @review_record.notes {
+      if note.was_on_time_in_review { @review_record.notes.get(i)?.was_on_time_in_review == true }
     }
   }
-  claim every i, review in @reviews { @filings[i].is_safe_with(review, @was_misled_at_review) }
-  claim every method except [review] {
-    @reviews == old @reviews
-      and @was_misled_at_review == old @was_misled_at_review
-      and @ever_on_time == old @ever_on_time
-      and @skipped_filings == old @skipped_filings
-  }
+  claim every method except [review] { @review_record == old @review_record }
   // A filing is never changed or dropped once it's stamped, so it keeps its first verdict.
   claim every method { keeps_filings(old @filings, @filings) }
   // Only time, the Jump fault and a setting move its clock, and only a setting moves it back.
@@ -219,42 +206,37 @@ pub fn Server.review(edit self) {
   claim @is_review_of(old self)
 
   if not @clock.is_synchronized() {
-    @skipped_filings = @filings.size
+    @review_record.skipped_count = @filings.size
     return
   }
 
-  @skipped_filings = 0
-  @reviews = @filings.map(filing => review_of(filing.possible, @clock.look_back(filing.count)))
-  @was_misled_at_review = @is_misled
-  @ever_on_time = List.filled_by(
-    @reviews.size,
-    i => @ever_on_time.get(i) == true or @reviews[i].verdict() == :on_time,
-  )
+  reviews = @filings.map(filing => review_of(filing.possible, @clock.look_back(filing.count)))
+  @review_record = @review_record.with_reviews(reviews, @is_misled)
 }
 
-// It's that server with new reviews and no other change. If that was unsynchronized, it has only
-// noted that all its filings were skipped.
+// It's that server with new reviews in its record, and no other change. If that was unsynchronized,
+// the record only says that all its filings were skipped.
 pub spec fn Server.is_review_of(self, before: Server) -> Bool {
-  if not before.clock.is_synchronized() {
-    return self == Server { ..before, skipped_filings: before.filings.size }
-  }
-
-  @has_just_reviewed()
-    and @skipped_filings == 0
-    and (@now, @drift, @is_misled) == (before.now, before.drift, before.is_misled)
-    and @clock == before.clock
-    and @filings == before.filings
-    and every i, review in @reviews {
-      @ever_on_time[i] == (before.ever_on_time.get(i) == true or review.verdict() == :on_time)
+  (record, old_record) = (@review_record, before.review_record)
+  self == Server { ..before, review_record: record }
+    and if before.clock.is_synchronized() {
+      @has_just_reviewed() and record.skipped_count == 0 and every i, note in record.notes {
+        note.was_on_time_in_review
+          == (old_record.notes.get(i)?.was_on_time_in_review == true
+            or note.review.verdict() == :on_time)
+      }
+    } else {
+      record == ReviewRecord { ..old_record, skipped_count: @filings.size }
     }
 }
 
 // Every filing's review is of its first range and a look back from now.
 pub spec fn Server.has_just_reviewed(self) -> Bool {
-  @was_misled_at_review == @is_misled
-    and @reviews.size == @filings.size
+  notes = @review_record.notes
+  @review_record.was_misled == @is_misled
+    and notes.size == @filings.size
     and every i, filing in @filings {
-      @reviews[i] == review_of(filing.possible, @clock.look_back(filing.count))
+      notes[i].review == review_of(filing.possible, @clock.look_back(filing.count))
     }
 }
 

@@ -58,14 +58,16 @@ test "a misled server stays so until it hears the truth, and is sure once a majo
     == [(true, :late), (true, :late), (true, :late), (false, :uncertain), (false, :on_time)]
 }
 
-fn reviewed_ranges(server: Server) -> List<Span> { server.reviews.map(review => review.possible) }
+fn reviewed_ranges(server: Server) -> List<Span> {
+  server.review_record.notes.map(note => note.review.possible)
+}
 
 test "a review waits for a majority, and covers only the filings so far" {
   var server = Server(-500, 0, 0)
   server.stamp_filing(1)
   server.run_for(10_000)
   server.review()
-  expect server.reviews.is_empty()
+  expect reviewed_ranges(server).is_empty()
   server.hear([Span(9400, 9600)], 1)
   server.review()
   server.stamp_filing(2)
@@ -81,10 +83,11 @@ test "a misled server reviews wrongly, and its next review starts afresh" {
   server.stamp_filing(1)
   server.hear([Span(300, 400)], 1)
   server.review()
-  expect reviewed_ranges(server) == [Span(300, 400)] and server.was_misled_at_review
+  expect reviewed_ranges(server) == [Span(300, 400)] and server.review_record.was_misled
   server.hear([Span(-600, -400)], 1)
   server.review()
-  expect server.reviews == [Review { possible: Span(-600, -400), is_contradicted: false }]
+  expect server.review_record.notes.map(note => note.review)
+    == [Review { possible: Span(-600, -400), is_contradicted: false }]
 }
 
 test "a look back holds the true time, even from an exact reply and with the worst crystal" {
@@ -93,5 +96,5 @@ test "a look back holds the true time, even from an exact reply and with the wor
   server.run_for(260_000)
   server.hear([Span(20_000, 20_000)], 1)
   server.review()
-  expect server.reviews[0].possible.has(-240_000)
+  expect reviewed_ranges(server)[0].has(-240_000)
 }

@@ -84,9 +84,7 @@ pub spec fn carries_on(before: [Station], after: [Station]) -> Bool {
 
 spec fn keeps_reviews(before: [Station], after: [Station]) -> Bool {
   after.size == before.size and every i, station in before {
-    after[i].server.reviews == station.server.reviews
-      and after[i].server.ever_on_time == station.server.ever_on_time
-      and after[i].server.skipped_filings == station.server.skipped_filings
+    after[i].server.review_record == station.server.review_record
   }
 }
 
@@ -230,7 +228,7 @@ pub fn Night.apply(edit self, action: Action) {
       and if station.hears_the_truth(@conditions) { filing.is_called_fairly() }
   }
 
-  // A review doesn't poll, and changes nothing about a server but its reviews.
+  // A review doesn't poll, and changes only each server's review record, even if it's skipped.
   claim if action is :review {
     @conditions == old @conditions and every i, station in @stations {
       station.server.is_review_of((old @stations)[i].server)

@@ -64,15 +64,17 @@ pub fn receipts_of(night: Night) -> List<Receipt> {
   }
 
   claim every station in night.stations {
+    record = station.server.review_record
     every i, filing in station.server.filings {
       any receipt in result {
         receipt.office == station.office
           and receipt.filing == filing
-          and receipt.review == station.server.reviews.get(i)
+          and receipt.review == record.notes.get(i)?.review
           and receipt.needs(:unsynchronized) == not filing.was_synchronized
-          and receipt.needs(:skipped) == (i < station.server.skipped_filings)
+          and receipt.needs(:skipped) == (i < record.skipped_count)
           and receipt.needs(:once_on_time)
-            == (station.server.ever_on_time.get(i) == true and receipt.verdict() != :on_time)
+            == (record.notes.get(i)?.was_on_time_in_review == true
+              and receipt.verdict() != :on_time)
       }
     }
   }
@@ -89,7 +91,7 @@ pub fn receipts_of(night: Night) -> List<Receipt> {
   // first.
   claim every receipt in result {
     filing = receipt.filing
-    if not night.stations[Int(receipt.office)].server.was_misled_at_review {
+    if not night.stations[Int(receipt.office)].server.review_record.was_misled {
       (if filing.is_called_fairly() { not receipt.is_wrong() })
         and if not filing.was_misled {
           receipt.possible().has(filing.arrived) and filing.possible.covers(receipt.possible())
@@ -99,14 +101,15 @@ pub fn receipts_of(night: Night) -> List<Receipt> {
 
   var receipts = List<Receipt>()
   for station in night.stations {
+    record = station.server.review_record
     for i, filing in station.server.filings {
       receipts.push(Receipt {
         title: night.titles[filing.number - 1],
         office: station.office,
         filing,
-        review: station.server.reviews.get(i),
-        was_skipped: i < station.server.skipped_filings,
-        was_ever_on_time: station.server.ever_on_time.get(i) == true,
+        review: record.last_review(i),
+        was_skipped: record.was_skipped(i),
+        was_ever_on_time: record.was_on_time_in_review(i),
       })
     }
   }

@@ -10,8 +10,8 @@ pub fn summarize_review(stations: [Station]) -> ReviewSummary {
   for station in stations {
     server = station.server
     if not server.clock.is_synchronized() { skipped.push(station.office) }
-    for i, review in server.reviews {
-      if review.verdict() != server.filings[i].verdict() { changed += 1 }
+    for i, note in server.review_record.notes {
+      if note.review.verdict() != server.filings[i].verdict() { changed += 1 }
     }
   }
 

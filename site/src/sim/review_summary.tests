@@ -1,4 +1,5 @@
 import ../rules/review { Review }
+import ../rules/review_record { ReviewRecord }
 import ../rules/span { Span }
 import ./drill { Drill }
 import ./night { Action, night_end }
@@ -108,7 +109,7 @@ test "a misled review makes nobody late who was on time, and the next puts it ri
 
 type Steps = List<(u16, Action)> where it.size <= 8
 
-test "whatever was done, a review is logged truly and changes nothing but the reviews" (
+test "whatever was done, a review is logged truly and changes only the servers' review records" (
   drill: Drill,
   steps: Steps,
 ) {
@@ -124,17 +125,19 @@ test "whatever was done, a review is logged truly and changes nothing but the re
     for i, station in replay.night.stations {
       was = before.stations[i]
       expect Station { ..station, server: was.server } == was
-      expect (station.server.clock, station.server.filings)
-        == (was.server.clock, was.server.filings)
-      expect summary.skipped.has(station.office) == not was.server.clock.is_synchronized()
+      (server, old_server) = (station.server, was.server)
+      expect (server.now, server.clock, server.drift, server.filings, server.is_misled)
+        == (
+          old_server.now,
+          old_server.clock,
+          old_server.drift,
+          old_server.filings,
+          old_server.is_misled,
+        )
+      expect summary.skipped.has(station.office) == not old_server.clock.is_synchronized()
       if summary.skipped.has(station.office) {
-        (server, old_server) = (station.server, was.server)
-        expect (server.now, server.drift, server.is_misled)
-          == (old_server.now, old_server.drift, old_server.is_misled)
-        expect server.reviews == old_server.reviews
-          and server.ever_on_time == old_server.ever_on_time
-        expect server.was_misled_at_review == old_server.was_misled_at_review
-        expect server.skipped_filings == server.filings.size
+        expect server.review_record
+          == ReviewRecord { ..old_server.review_record, skipped_count: server.filings.size }
       }
     }
   }
