@@ -1,11 +1,10 @@
 // The page's state: the night that's being played, and how fast.
 import widgets/toasts
-import ./format
+import ./sim/action { Action }
 import ./sim/drill { Drill }
-import ./sim/night { Action, night_end }
+import ./sim/night { night_end }
 import ./sim/receipt { Receipt, receipts_of }
 import ./sim/replay { Replay }
-import ./sim/review_summary { summarize_review }
 import ./sim/station { Office }
 
 // A drill opens a minute into its night, so that there's already something to see.
@@ -52,27 +51,13 @@ pub fn switch_to(drill: Drill) {
 
 pub fn start_over() { @replay = Replay(@replay.drill, opening_time) }
 
-pub fn act(action: Action) { @replay.act(action) }
-
-pub fn file_now(office: Office) {
-  act(:file(office, "Your filing"))
-  filing = @receipts.last()?.filing else panic("the filing wasn't stamped")
-  toasts.show(
-    "{office.label} stamped it {format.to_milli(filing.stamp)}. {filing.verdict().label}."
-  )
+// An action that has an outcome gets a notice of it.
+pub fn act(action: Action) {
+  event = @replay.act(action)
+  if event is not :did(_) { toasts.show(event.text()) }
 }
 
-pub fn set_clock(office: Office) {
-  act(:set_clock(office))
-  some(:asked_to_set(_, summary)) =
-    @replay.night.log.last()?.event else panic("the setting wasn't logged")
-  toasts.show(summary.text(office))
-}
-
-pub fn review() {
-  act(:review)
-  toasts.show(summarize_review(@replay.night.stations).text())
-}
+pub fn file_now(office: Office) { act(:file(office, "Your filing")) }
 
 pub fn seek(time: Int) { @replay.seek(time) }
 

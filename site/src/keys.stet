@@ -22,7 +22,7 @@ pub fn run(shortcut: Shortcut) {
     :step_back => console.step_back()
     :go_to_rush => console.go_to_rush()
     :file(office) => console.file_now(office)
-    :review => console.review()
+    :review => console.act(:review)
     :help => console.show(:help)
   }
 }

@@ -181,16 +181,17 @@ pub spec fn Server.is_set_if_synchronized(self) -> Bool {
 
 pub fn Server.last_stamp(self) -> Int? { @filings.last()?.stamp }
 
-pub fn Server.stamp_filing(edit self, number: Int) {
-  claim @filings.size == old @filings.size + 1 and @filings.last()?.arrived == @now
-  claim @filings.last()?.stamp == @clock.stamp()
-  claim @filings.last()?.possible == @clock.possible()
-  claim @filings.last()?.was_synchronized == @clock.is_synchronized()
-  claim @filings.last()?.was_misled == @is_misled and @filings.last()?.number == number
-  claim @filings.last()?.count == @clock.count
+pub fn Server.stamp_filing(edit self, number: Int) -> ignorable Filing {
+  claim @filings.size == old @filings.size + 1 and @filings.last() == result
+  claim result.arrived == @now
+  claim result.stamp == @clock.stamp()
+  claim result.possible == @clock.possible()
+  claim result.was_synchronized == @clock.is_synchronized()
+  claim result.was_misled == @is_misled and result.number == number
+  claim result.count == @clock.count
   claim @clock == old @clock
 
-  @filings.push(Filing {
+  filing = Filing {
     number,
     stamp: @clock.stamp(),
     possible: @clock.possible(),
@@ -198,7 +199,10 @@ pub fn Server.stamp_filing(edit self, number: Int) {
     count: @clock.count,
     arrived: @now,
     was_misled: @is_misled,
-  })
+  }
+
+  @filings.push(filing)
+  filing
 }
 
 // Reviews all its filings afresh, unless it's unsynchronized.

@@ -1,5 +1,5 @@
 // The nights that there are to choose from. They share their filings, and differ in their faults.
-import ./night { Action }
+import ./action { Action }
 import ./station { Office }
 
 pub data Cue { at: Int, action: Action }

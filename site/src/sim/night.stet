@@ -1,38 +1,16 @@
 // The whole court through one night. Nothing here is left to chance or to the frame rate, so the
 // same actions at the same times always give the same night.
-import ../rules/server { Drift, Filing, keeps_filings }
+import ../rules/server { Filing, keeps_filings }
+import ./action { Action, jump_size }
+import ./event { Event, LogEntry }
 import ./review_summary { ReviewSummary, summarize_review }
 import ./setting_summary { SettingSummary, summarize_setting }
-import ./source { Condition, Lie, Source, are_mostly_honest, are_mostly_lying }
+import ./source { Condition, Source, are_mostly_honest, are_mostly_lying }
 import ./station { Office, Standing, Station, poll_interval }
 
 pub const night_start = -240_000
 pub const night_end = 20_000
-pub const jump_size = 1000
 const sample_interval = 1000
-
-pub type Action =
-  | set_lie(Source, Lie)
-  // The same, as one step of a drag.
-  | drag_lie(Source, Lie)
-  | set_lagging(Source, Bool)
-  | set_silent(Source, Bool)
-  | set_removed(Source, Bool)
-  | set_unplugged(Office, Bool)
-  | set_drift(Office, Drift)
-  | jump(Office)
-  | set_clock(Office)
-  | file(Office, title: Text)
-  | review
-
-pub type Event =
-  | did(Action)
-  | reviewed(ReviewSummary)
-  | asked_to_set(Office, SettingSummary)
-  | lost_majority(List<Office>)
-  | found_majority(List<Office>)
-
-pub data LogEntry { at: Int, event: Event }
 
 pub type Night {
   pub readonly now: Int = night_start,
@@ -51,7 +29,7 @@ pub type Night {
   // Whatever happens in the night, no filing is changed or dropped.
   claim every method { carries_on(old @stations, @stations) }
   // Only an action can turn a clock back, and `apply` says which.
-  claim every method except [apply] {
+  claim every method except [apply, set_clock] {
     every i, station in @stations {
       station.server.clock.reading >= (old @stations)[i].server.clock.reading
     }
@@ -161,20 +139,15 @@ pub fn Night.run_to(edit self, time: Int) {
   }
 }
 
-pub fn Night.apply(edit self, action: Action) {
+// Does the action, and returns the event that it logged for it.
+pub fn Night.apply(edit self, action: Action) -> ignorable Event {
   claim @now == old @now
   claim @reflects(action)
-
-  // No fault or repair moves a clock, apart from a jump or a setting of that very one.
-  claim every i, station in @stations {
-    (action is :jump(office) | :set_clock(office) and Int(office) == i)
-      or station.server.clock.reading == (old @stations)[i].server.clock.reading
-  }
-
-  claim if action is :jump(office) {
-    @stations[Int(office)].server.clock.stamp()
-      == (old @stations)[Int(office)].server.clock.stamp() + 1000
-  }
+  claim moves_only_the_named_clock(action, old @stations, @stations)
+  claim files_only_where_sent(action, old @stations, @stations)
+  claim if action is :file(office, _) { @has_just_stamped(office) and @has_called_fairly(office) }
+  claim if action is :review { @is_review_of(old self) }
+  claim action is :review or keeps_reviews(old @stations, @stations)
 
   // A setting is a plain poll, after which that one server sets its clock if it has a majority.
   claim if action is :set_clock(office) {
@@ -184,60 +157,11 @@ pub fn Night.apply(edit self, action: Action) {
     }
   }
 
-  // Without one, no clock is set.
   claim if action is :set_clock(office) {
-    (station, before) = (@stations[Int(office)], (old @stations)[Int(office)])
-    station.last_poll.has_majority()
-      or (station.server.clock.reading == before.server.clock.reading
-        and station.server.clock.correction == before.server.clock.correction)
+    is_set_only_with_a_majority((old @stations)[Int(office)], @stations[Int(office)])
   }
 
-  // A filing is stamped once, by the server that it's sent to, with what that server knows then.
-  claim every i, station in @stations {
-    station.server.filings.size - (old @stations)[i].server.filings.size
-      == if action is :file(office, _) and Int(office) == i { 1 } else { 0 }
-  }
-
-  claim if action is :file(office, _) {
-    server = @stations[Int(office)].server
-    server.filings.last() is some(filing)
-      and filing.arrived == @now
-      and filing.stamp == server.clock.stamp()
-      and filing.possible == server.clock.possible()
-  }
-
-  // While most sources in use answer honestly, a server that's plugged in miscalls nobody, whatever
-  // happened earlier. It leaves a filing in doubt only within 1.34 s of midnight, or 0.44 s if that
-  // majority isn't lagging.
-  claim if action is :file(office, _) and not @stations[Int(office)].is_unplugged {
-    @stations[Int(office)].server.filings.last() is some(filing)
-      and (if are_mostly_honest(@conditions, 1300) { is_called_well(filing, 1340) })
-      and (if are_mostly_honest(@conditions, 400) { is_called_well(filing, 440) })
-  }
-
-  // Without a majority of liars, a server that's marked synchronized miscalls nobody.
-  claim if action is :file(office, _) and not are_mostly_lying(@conditions) {
-    @stations[Int(office)].server.filings.last() is some(filing)
-      and if filing.was_synchronized { filing.is_called_fairly() }
-  }
-
-  // Nor does one that hears even one honest source, whatever happened earlier.
-  claim if action is :file(office, _) and not are_mostly_lying(@conditions) {
-    station = @stations[Int(office)]
-    station.server.filings.last() is some(filing)
-      and if station.hears_the_truth(@conditions) { filing.is_called_fairly() }
-  }
-
-  // A review doesn't poll, and changes only each server's review record, even if it's skipped.
-  claim if action is :review {
-    @conditions == old @conditions and every i, station in @stations {
-      station.server.is_review_of((old @stations)[i].server)
-        and station.last_poll == (old @stations)[i].last_poll
-    }
-  }
-
-  claim action is :review or keeps_reviews(old @stations, @stations)
-
+  var event = Event.did(action)
   match action {
     :set_lie(source, lie) | :drag_lie(source, lie) => @conditions[Int(source)].lie = lie
     :set_lagging(source, is_on) => @conditions[Int(source)].is_lagging = is_on
@@ -246,32 +170,35 @@ pub fn Night.apply(edit self, action: Action) {
     :set_unplugged(office, is_on) => @stations[Int(office)].is_unplugged = is_on
     :set_drift(office, drift) => @stations[Int(office)].server.drift = drift
     :jump(office) => @stations[Int(office)].server.jump_ahead(jump_size)
-    :set_clock(office) => {
-      // It polls first, since the clock is set by what that poll finds.
-      poll(edit @stations, @conditions, @now, edit @log)
-      edit server = @stations[Int(office)].server
-      before = server.clock.stamp()
-      server.set_clock()
-      summary = summarize_setting(server.clock, before)
-      @log.push(LogEntry { at: @now, event: :asked_to_set(office, summary) })
-      return
-    }
-    :file(office, title) => {
-      @titles.push(title)
-      @stations[Int(office)].server.stamp_filing(@titles.size)
-    }
-    :review => {
-      for edit station in @stations { station.server.review() }
-      @log.push(LogEntry { at: @now, event: :reviewed(summarize_review(@stations)) })
-      return
-    }
+    :file(office, title) => event = :filed(office, @file(office, title))
+    :set_clock(office) => event = :asked_to_set(office, @set_clock(office))
+    :review => event = :reviewed(@review())
   }
 
-  @log.push(LogEntry { at: @now, event: :did(action) })
-  if action is :file(_, _) { return }
+  @log.push(LogEntry { at: @now, event })
 
-  // Polling at once lets a fault show its effect even while the night is paused.
+  // Polling at once lets a fault or a repair show its effect even while the night is paused.
+  if event is :did(_) { poll(edit @stations, @conditions, @now, edit @log) }
+  event
+}
+
+fn Night.file(edit self, office: Office, title: Str) -> Filing {
+  @titles.push(title)
+  @stations[Int(office)].server.stamp_filing(@titles.size)
+}
+
+// It polls first, since the clock is set by what that poll finds.
+fn Night.set_clock(edit self, office: Office) -> SettingSummary {
   poll(edit @stations, @conditions, @now, edit @log)
+  edit server = @stations[Int(office)].server
+  before = server.clock.stamp()
+  server.set_clock()
+  summarize_setting(server.clock, before)
+}
+
+fn Night.review(edit self) -> ReviewSummary {
+  for edit station in @stations { station.server.review() }
+  summarize_review(@stations)
 }
 
 // What the action sets has that setting, or its server has just stamped a filing or set its clock
@@ -293,10 +220,74 @@ pub spec fn Night.reflects(self, action: Action) -> Bool {
   }
 }
 
+// No fault or repair moves a clock, apart from a jump or a setting of that very one.
+spec fn moves_only_the_named_clock(action: Action, before: [Station], after: [Station]) -> Bool {
+  after.size == before.size and every i, station in after {
+    (clock, old_clock) = (station.server.clock, before[i].server.clock)
+    match action {
+      :jump(office) if Int(office) == i => clock.stamp() == old_clock.stamp() + 1000
+      :set_clock(office) if Int(office) == i => true
+      else => clock.reading == old_clock.reading
+    }
+  }
+}
+
+// A filing is stamped once, by the server that it's sent to.
+spec fn files_only_where_sent(action: Action, before: [Station], after: [Station]) -> Bool {
+  after.size == before.size and every i, station in after {
+    station.server.filings.size - before[i].server.filings.size
+      == if action is :file(office, _) and Int(office) == i { 1 } else { 0 }
+  }
+}
+
+// That server's last filing came just now, and has what the server knows now.
+spec fn Night.has_just_stamped(self, office: Office) -> Bool {
+  server = @stations[Int(office)].server
+  server.filings.last() is some(filing)
+    and filing.arrived == @now
+    and filing.stamp == server.clock.stamp()
+    and filing.possible == server.clock.possible()
+}
+
+// That server's last filing has as good a verdict as its sources allow, whatever happened earlier.
+spec fn Night.has_called_fairly(self, office: Office) -> Bool {
+  station = @stations[Int(office)]
+  filing = station.server.filings.last() else return false
+
+  // While most sources in use answer honestly, a server that's plugged in miscalls nobody. It
+  // leaves a filing in doubt only close to midnight, and closer still if that majority isn't
+  // lagging.
+  heeds_an_honest_majority = if not station.is_unplugged {
+    (if are_mostly_honest(@conditions, 1300) { is_called_well(filing, 1340) })
+      and (if are_mostly_honest(@conditions, 400) { is_called_well(filing, 440) })
+  }
+
+  // Without a majority of liars, it miscalls nobody if it's synchronized or hears an honest source.
+  resists_a_lying_minority = if not are_mostly_lying(@conditions) {
+    if filing.was_synchronized or station.hears_the_truth(@conditions) { filing.is_called_fairly() }
+  }
+
+  heeds_an_honest_majority and resists_a_lying_minority
+}
+
 // It isn't miscalled, and is uncertain only if it came within `doubt` milliseconds of midnight.
 pub spec fn is_called_well(filing: Filing, doubt: Int) -> Bool {
   filing.is_called_fairly()
     and if filing.verdict() == :uncertain { -doubt < filing.arrived <= doubt }
+}
+
+spec fn is_set_only_with_a_majority(before: Station, after: Station) -> Bool {
+  (clock, old_clock) = (after.server.clock, before.server.clock)
+  after.last_poll.has_majority()
+    or (clock.reading == old_clock.reading and clock.correction == old_clock.correction)
+}
+
+// A review doesn't poll, and changes only each server's review record, even if it's skipped.
+spec fn Night.is_review_of(self, before: Night) -> Bool {
+  @conditions == before.conditions and every i, station in @stations {
+    station.server.is_review_of(before.stations[i].server)
+      and station.last_poll == before.stations[i].last_poll
+  }
 }
 
 // This and `poll` take a night's parts, since its claims don't hold until they've run.

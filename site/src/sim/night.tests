@@ -108,3 +108,25 @@ test "sources that vote for the best range agree, and those outside the possible
     }
   }
 }
+
+test "an action is logged once, as the event that it returns" (actions: List<Action>) {
+  var night = Night()
+  for action in actions {
+    logged_before = night.log.size
+    event = night.apply(action)
+    entries = night.log[logged_before..]
+    expect entries.filter(it => it.event is not (:lost_majority(_) | :found_majority(_)))
+      == [LogEntry { at: night.now, event }]
+
+    // A fault or a repair comes before the poll that it causes, and a setting after its poll.
+    expect (if event is :did(_) { entries.first() } else { entries.last() })?.event == event
+    match action {
+      :file(office, _) => expect event is :filed(by, filing)
+        and by == office
+        and night.stations[Int(office)].server.filings.last() == filing
+      :set_clock(office) => expect event is :asked_to_set(asked, _) and asked == office
+      :review => expect event is :reviewed(_)
+      else => expect event == :did(action)
+    }
+  }
+}

@@ -1,7 +1,9 @@
 // A night that can be wound back. Going back runs it again from its start, so nothing in it ever
 // has to run in reverse.
+import ./action { Action }
 import ./drill { Cue, Drill }
-import ./night { Action, Night, carries_on, night_end, night_start }
+import ./event { Event }
+import ./night { Night, carries_on, night_end, night_start }
 import ./station { Office }
 
 pub type Replay {
@@ -65,7 +67,7 @@ pub fn Replay.seek(edit self, time: Int) {
 }
 
 // Acting after a rewind starts a new future, without the moves that had been made in the old one.
-pub fn Replay.act(edit self, action: Action) {
+pub fn Replay.act(edit self, action: Action) -> ignorable Event {
   claim @night.now == old @night.now and @night.reflects(action)
 
   // It's remembered, and so is every move up to now.

@@ -1,19 +1,18 @@
 import ../rules/review { Review }
 import ../rules/review_record { ReviewRecord }
 import ../rules/span { Span }
+import ./action { Action }
 import ./drill { Drill }
-import ./night { Action, night_end }
+import ./night { night_end }
 import ./receipt { Tally, receipts_of, tally_of }
 import ./replay { Replay }
 
 const repair: List<Action> = [:set_removed(:pool, true), :set_removed(:state, true)]
 
-// Makes these moves and then reviews, and returns what was logged of that.
+// Makes these moves and then reviews, and returns the summary.
 fn review_after(edit replay: Replay, moves: [Action]) -> ReviewSummary {
   for move in moves { replay.act(move) }
-  replay.act(:review)
-  :reviewed(summary) =
-    replay.night.log[replay.night.log.size - 1].event else panic("the review wasn't logged")
+  :reviewed(summary) = replay.act(:review) else panic("a review has a summary")
   summary
 }
 

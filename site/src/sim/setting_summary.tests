@@ -1,18 +1,18 @@
 import ../rules/server { Filing }
 import ../rules/span { Span }
+import ./action { Action }
 import ./drill { Drill }
-import ./night { Action, Night, night_end, night_start }
+import ./night { Night, night_end, night_start }
 import ./receipt { Receipt, Tally, receipts_of, tally_of }
 import ./replay { Replay }
 
 const repair: List<Action> = [:set_removed(:pool, true), :set_removed(:state, true)]
 
-// Sets a clock, and returns what was logged of that.
+// Sets a clock, and returns the summary.
 fn set_clock(edit replay: Replay, office: Office) -> SettingSummary {
-  replay.act(:set_clock(office))
-  some(:asked_to_set(logged_office, summary)) =
-    replay.night.log.last()?.event else panic("the setting wasn't logged")
-  expect logged_office == office
+  :asked_to_set(asked, summary) =
+    replay.act(:set_clock(office)) else panic("a setting has a summary")
+  expect asked == office
   summary
 }
 

@@ -1,9 +1,8 @@
 // What has gone wrong so far, and what the servers made of it.
 import ../console
 import ../format
-import ../sim/night { Action, Event, LogEntry, jump_size }
+import ../sim/event { LogEntry }
 import ../sim/replay { Replay }
-import ../sim/station { Office }
 
 // Moves of one slider that are this close together count as one drag.
 const drag_pause = 3000
@@ -14,7 +13,7 @@ data Line { key position: Int, entry: LogEntry }
 pub view Logbook() {
   live ahead = lines_ahead(console.replay)
   live past =
-    lines_of(console.replay.night.log).filter(line => line.entry.event is not :did(:file(_, _)))
+    lines_of(console.replay.night.log).filter(line => line.entry.event is not :filed(_, _))
 
   <section class="panel">
     <header>
@@ -45,7 +44,7 @@ view Lines(lines: List<Line>) {
         <button class="link digits" on.click={console.pause_at(entry.at)}>
           {format.to_second(entry.at)}
         </button>
-        <span>{event_text(entry.event)}</span>
+        <span>{entry.event.text()}</span>
       </li>
     }
   </ol>
@@ -88,37 +87,5 @@ fn is_one_drag(first: Line, next: Line) -> Bool {
     (:did(:drag_lie(a, _)), :did(:drag_lie(b, _))) => a == b
     (:did(:set_drift(a, _)), :did(:set_drift(b, _))) => a == b
     else => false
-  }
-}
-
-fn event_text(event: Event) -> Text {
-  match event {
-    :did(action) => action_text(action)
-    :reviewed(summary) => summary.text()
-    :asked_to_set(office, summary) => summary.text(office)
-    :lost_majority(offices) => "Unsynchronized: {names(offices)}."
-    :found_majority(offices) => "Synchronized: {names(offices)}."
-  }
-}
-
-fn names(offices: [Office]) -> Text { offices.map(office => office.label).join(", ") }
-
-fn action_text(action: Action) -> Text {
-  match action {
-    :set_lie(source, 0) | :drag_lie(source, 0) => "{source.label} tells the truth again."
-    :set_lie(source, lie) | :drag_lie(source, lie) => "{source.label} lies by {format.offset(lie)}."
-    :set_lagging(source, true) => "{source.label} starts to lag."
-    :set_lagging(source, false) => "{source.label} stops lagging."
-    :set_silent(source, true) => "{source.label} vanishes."
-    :set_silent(source, false) => "{source.label} answers again."
-    :set_removed(source, true) => "{source.label} is removed."
-    :set_removed(source, false) => "{source.label} is restored."
-    :set_unplugged(office, true) => "{office.label} is unplugged."
-    :set_unplugged(office, false) => "{office.label} is plugged back in."
-    :set_drift(office, drift) => "{office.label} now drifts by {format.signed(drift)} ms/s."
-    :jump(office) => "{office.label} jumps {format.length(jump_size)} ahead."
-    :set_clock(office) => "{office.label}'s clock is set, if it has a majority."
-    :file(office, title) => "{title} reaches {office.label}."
-    :review => "The verdicts are reviewed."
   }
 }

@@ -1,6 +1,8 @@
+import ../sim/action { Action }
 import ../sim/drill { Drill }
 import ../sim/night { Night, night_end }
 import ../sim/source { Lie }
+import ../sim/station { Office }
 import ../rules/server { Drift }
 
 // The steps use only a few of the controls, so that the same one is often used twice running.

@@ -68,7 +68,7 @@ view Controls(station: Station) {
       class="small"
       aria-label="Set clock: {@office.label}"
       data-tip="Go straight to the time that it's steering for"
-      on.click={console.set_clock(@office)}
+      on.click={console.act(:set_clock(@office))}
     >
       "Set clock"
     </button>

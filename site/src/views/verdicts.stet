@@ -12,7 +12,7 @@ pub view Verdicts() {
   <section id="verdicts" class="panel">
     <header>
       <h2>"Verdicts"</h2>
-      <button class="small" aria-keyshortcuts="R" on.click={console.review()}>
+      <button class="small" aria-keyshortcuts="R" on.click={console.act(:review)}>
         "Review verdicts"
       </button>
     </header>
