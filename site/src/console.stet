@@ -57,6 +57,9 @@ pub fn act(action: Action) {
   if event is not :did(_) { toasts.show(event.text()) }
 }
 
+// A slider's moves are marked, so that the logbook can list a whole drag as one.
+pub fn drag(action: Action) { @replay.act(action, is_dragged: true) }
+
 pub fn file_now(office: Office) { act(:file(office, "Your filing")) }
 
 pub fn seek(time: Int) { @replay.seek(time) }

@@ -8,8 +8,6 @@ pub const jump_size = 1000
 
 pub type Action =
   | set_lie(Source, Lie)
-  // The same, as one step of a drag.
-  | drag_lie(Source, Lie)
   | set_lagging(Source, Bool)
   | set_silent(Source, Bool)
   | set_removed(Source, Bool)
@@ -22,8 +20,8 @@ pub type Action =
 
 pub fn Action.text(self) -> Text {
   match self {
-    :set_lie(source, 0) | :drag_lie(source, 0) => "{source.label} tells the truth again."
-    :set_lie(source, lie) | :drag_lie(source, lie) => "{source.label} lies by {format.offset(lie)}."
+    :set_lie(source, 0) => "{source.label} tells the truth again."
+    :set_lie(source, lie) => "{source.label} lies by {format.offset(lie)}."
     :set_lagging(source, true) => "{source.label} starts to lag."
     :set_lagging(source, false) => "{source.label} stops lagging."
     :set_silent(source, true) => "{source.label} vanishes."

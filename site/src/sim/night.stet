@@ -163,7 +163,7 @@ pub fn Night.apply(edit self, action: Action) -> ignorable Event {
 
   var event = Event.did(action)
   match action {
-    :set_lie(source, lie) | :drag_lie(source, lie) => @conditions[Int(source)].lie = lie
+    :set_lie(source, lie) => @conditions[Int(source)].lie = lie
     :set_lagging(source, is_on) => @conditions[Int(source)].is_lagging = is_on
     :set_silent(source, is_on) => @conditions[Int(source)].is_silent = is_on
     :set_removed(source, is_on) => @conditions[Int(source)].is_removed = is_on
@@ -205,7 +205,7 @@ fn Night.review(edit self) -> ReviewSummary {
 // if it can, or those that can have just reviewed. A jump leaves nothing to tell it by.
 pub spec fn Night.reflects(self, action: Action) -> Bool {
   match action {
-    :set_lie(source, lie) | :drag_lie(source, lie) => @conditions[Int(source)].lie == lie
+    :set_lie(source, lie) => @conditions[Int(source)].lie == lie
     :set_lagging(source, is_on) => @conditions[Int(source)].is_lagging == is_on
     :set_silent(source, is_on) => @conditions[Int(source)].is_silent == is_on
     :set_removed(source, is_on) => @conditions[Int(source)].is_removed == is_on

@@ -75,7 +75,7 @@ test "whatever is done, no clock goes back unless it's set, and only a lie can m
     before = night.stations.map(station => station.server.clock.stamp())
     night.apply(action)
     night.run_to(night.now + pause / 8)
-    if action is :set_lie(_, lie) | :drag_lie(_, lie) and lie != 0 { has_lied = true }
+    if action is :set_lie(_, lie) and lie != 0 { has_lied = true }
 
     for i, station in night.stations {
       expect station.server.now == night.now

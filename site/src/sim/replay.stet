@@ -3,18 +3,16 @@
 import ./action { Action }
 import ./drill { Cue, Drill }
 import ./event { Event }
+import ./move { Move }
 import ./night { Night, carries_on, night_end, night_start }
 import ./station { Office }
 
 pub type Replay {
   pub readonly drill: Drill,
   // What the technician did. After a rewind, some of these are still to come.
-  pub readonly moves: List<Cue> = [],
-  // How long the night's log was when each of those was made, as it will be again in a replay.
-  pub readonly log_positions: List<Int> = [],
+  pub readonly moves: List<Move> = [],
   pub readonly night: Night,
 }
-  claim @log_positions.size == @moves.size
   claim night_start <= @night.now <= night_end
   // Only winding back can undo a filing.
   claim every method {
@@ -25,12 +23,12 @@ pub type Replay {
     @night.now < old @night.now or goes_back_only_if_set(old @night, @night, @moves)
   }
 
-spec fn goes_back_only_if_set(before: Night, after: Night, moves: [Cue]) -> Bool {
+spec fn goes_back_only_if_set(before: Night, after: Night, moves: [Move]) -> Bool {
   every office: Office {
     after.stations[Int(office)].server.clock.reading
         >= before.stations[Int(office)].server.clock.reading
       or any move in moves {
-        move.action == :set_clock(office) and before.now <= move.at <= after.now
+        move.cue.action == :set_clock(office) and before.now <= move.cue.at <= after.now
       }
   }
 }
@@ -53,7 +51,7 @@ pub fn Replay.seek(edit self, time: Int) {
   }
 
   // The sort is stable, so cues at the same time keep the order in which they first happened.
-  due = (@drill.cues() + @moves).filter(cue => first_due <= cue.at <= goal)
+  due = (@drill.cues() + @moves.map(move => move.cue)).filter(cue => first_due <= cue.at <= goal)
   for cue in due.sorted_by(it => it.at) {
     invariant goal < old @night.now or carries_on(old @night.stations, @night.stations)
     invariant goal < old @night.now or goes_back_only_if_set(old @night, @night, @moves)
@@ -67,17 +65,22 @@ pub fn Replay.seek(edit self, time: Int) {
 }
 
 // Acting after a rewind starts a new future, without the moves that had been made in the old one.
-pub fn Replay.act(edit self, action: Action) -> ignorable Event {
+pub fn Replay.act(edit self, action: Action, is_dragged: Bool = false) -> ignorable Event {
   claim @night.now == old @night.now and @night.reflects(action)
 
   // It's remembered, and so is every move up to now.
   claim @moves
-    == (old @moves).filter(move => move.at <= @night.now) + [Cue { at: @night.now, action }]
+    == (old @moves).filter(move => move.cue.at <= @night.now) + [
+      Move { cue: Cue { at: @night.now, action }, is_dragged, log_position: old @night.log.size },
+    ]
 
   now = @night.now
-  @moves.retain(move => move.at <= now)
-  @log_positions.truncate(@moves.size)
-  @moves.push(Cue { at: now, action })
-  @log_positions.push(@night.log.size)
+  @moves.retain(move => move.cue.at <= now)
+  @moves.push(Move { cue: Cue { at: now, action }, is_dragged, log_position: @night.log.size })
   @night.apply(action)
+}
+
+// The moves that the night has played so far. They come first in `moves`.
+pub fn Replay.moves_played(self) -> [Move] {
+  @moves[..@moves.count(move => move.cue.at <= @night.now)]
 }

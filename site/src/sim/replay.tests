@@ -111,7 +111,8 @@ test "however it's played and wound back, a night is the one that its moves make
 
     if step is :act(action) { replay.act(action) } else { replay.seek(now) }
     now = now.clamp(-240_000, 20_000)
-    expect replay.moves == moves and replay.night == plain_night(drill, moves, now)
+    expect replay.moves.map(move => move.cue) == moves
+    expect replay.night == plain_night(drill, moves, now)
   }
 }
 

@@ -2,18 +2,15 @@
 import ../console
 import ../format
 import ../sim/event { LogEntry }
+import ../sim/move { Move, is_mid_drag }
 import ../sim/replay { Replay }
-
-// Moves of one slider that are this close together count as one drag.
-const drag_pause = 3000
 
 // A line keeps its position in the night's log as others come and go, and so keeps the focus.
 data Line { key position: Int, entry: LogEntry }
 
 pub view Logbook() {
   live ahead = lines_ahead(console.replay)
-  live past =
-    lines_of(console.replay.night.log).filter(line => line.entry.event is not :filed(_, _))
+  live past = lines_of(console.replay.night.log, console.replay.moves_played())
 
   <section class="panel">
     <header>
@@ -50,42 +47,29 @@ view Lines(lines: List<Line>) {
   </ol>
 }
 
-fn lines_of(log: [LogEntry]) -> List<Line> {
-  merge_drags(List.filled_by(log.size, position => Line { position, entry: log[position] }))
+// All that's in the log, apart from the filings and the steps in the middle of a drag.
+fn lines_of(log: [LogEntry], played: [Move]) -> List<Line> {
+  var is_listed = log.map(entry => entry.event is not :filed(_, _))
+  for i, move in played {
+    if is_mid_drag(played, i) { is_listed[move.log_position] = false }
+  }
+
+  var lines = List<Line>()
+  for position, entry in log {
+    if is_listed[position] { lines.push(Line { position, entry }) }
+  }
+
+  lines
 }
 
 // The technician's moves that are still to come.
 fn lines_ahead(replay: Replay) -> List<Line> {
   var lines = List<Line>()
   for i, move in replay.moves {
-    if move.at <= replay.night.now { continue }
-    entry = LogEntry { at: move.at, event: :did(move.action) }
-    lines.push(Line { position: replay.log_positions[i], entry })
+    if move.cue.at <= replay.night.now or is_mid_drag(replay.moves, i) { continue }
+    entry = LogEntry { at: move.cue.at, event: :did(move.cue.action) }
+    lines.push(Line { position: move.log_position, entry })
   }
 
-  merge_drags(lines)
-}
-
-// Keeps only where each drag of a slider ended, or stood when a filing came or anything else
-// happened.
-fn merge_drags(lines: [Line]) -> List<Line> {
-  var kept = List<Line>()
-  for i, line in lines {
-    if lines.get(i + 1) is some(next) and is_one_drag(line, next) { continue }
-    kept.push(line)
-  }
-
-  kept
-}
-
-fn is_one_drag(first: Line, next: Line) -> Bool {
-  if next.position != first.position + 1 or next.entry.at - first.entry.at > drag_pause {
-    return false
-  }
-
-  match (first.entry.event, next.entry.event) {
-    (:did(:drag_lie(a, _)), :did(:drag_lie(b, _))) => a == b
-    (:did(:set_drift(a, _)), :did(:set_drift(b, _))) => a == b
-    else => false
-  }
+  lines
 }

@@ -79,7 +79,7 @@ view Controls(station: Station) {
         min={-max_drift}
         max={max_drift}
         position={@drift}
-        on.slide={console.act(:set_drift(@office, value))}
+        on.slide={console.drag(:set_drift(@office, value))}
       />
       <span class="drift caption">"Drift {format.signed(@drift)} ms/s"</span>
     </div>

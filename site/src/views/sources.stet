@@ -68,7 +68,7 @@ view SourceLane(source: Source, condition: Condition, standing: Standing, reply:
           max={max_lie}
           step="50"
           position={condition.lie}
-          on.slide={console.act(:drag_lie(source, value))}
+          on.slide={console.drag(:set_lie(source, value))}
         />
       }
     </div>
