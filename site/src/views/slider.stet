@@ -1,9 +1,11 @@
 // A slider that a finger can scroll past. The browser moves a slider as soon as it's touched, and
 // even while it scrolls, so this one waits until the touch has proved to be a tap or a drag.
+// A source's slider has a second guard, for another reason, in sources.css.
 import browser
 
-// A finger that has gone this many pixels more across than up or down can't start a scroll.
-const drag_lead = 16.0
+// The browser won't start to scroll for a finger that has gone this many pixels further across than
+// up or down.
+const sideways_margin = 16.0
 
 type Touch = absent | undecided(x: F64, y: F64) | dragging | scrolling
 
@@ -13,7 +15,7 @@ pub view Slider(position: Int, on.slide: Int, ...input) {
   // Where the handle goes if the finger lifts without having scrolled.
   var held_back: Int? = none
 
-  // A tap that stops the page from gliding is part of the scroll.
+  // A tap that stops the page from gliding is part of the scroll, and moves nothing.
   var stops_glide = false
 
   fn press(pointer: PointerEvent) {
@@ -27,9 +29,7 @@ pub view Slider(position: Int, on.slide: Int, ...input) {
 
   fn follow(pointer: PointerEvent) {
     :undecided(x, y) = @touch else return
-    if (pointer.client_x - x).abs() - (pointer.client_y - y).abs() > drag_lead {
-      @touch = :dragging
-    }
+    if is_sideways(pointer.client_x - x, pointer.client_y - y) { @touch = :dragging }
   }
 
   fn slide(value: Int) {
@@ -54,7 +54,7 @@ pub view Slider(position: Int, on.slide: Int, ...input) {
     value={position}
     on.input={slide(value)}
     on.pointerdown={press(event)}
-    on.touchstart={@stops_glide = browser.event_of(event.handle)?.cancelable == false}
+    on.touchstart={@stops_glide = began_while_gliding(event)}
     on.pointermove={follow(event)}
     on.pointerup={lift()}
     on.pointercancel={if event.touch or event.pen { @touch = :scrolling }}
@@ -62,4 +62,14 @@ pub view Slider(position: Int, on.slide: Int, ...input) {
     on.touchcancel={@touch = :absent}
     ...
   />
+}
+
+fn is_sideways(across: F64, down: F64) -> Bool { across.abs() - down.abs() > sideways_margin }
+
+expect is_sideways(-20.0, 3.0) and not is_sideways(16.0, 0.0) and not is_sideways(40.0, -30.0)
+
+// The browser doesn't say when a page is still gliding from a swipe. But it keeps a touch that
+// begins then for the scroll, and so gives the page a touchstart that can't be canceled.
+fn began_while_gliding(touch_start: BasicEvent) -> Bool {
+  browser.event_of(touch_start.handle)?.cancelable == false
 }

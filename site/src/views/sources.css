@@ -88,7 +88,9 @@ fieldset { flex-direction: row; margin: 0; padding: 0; border: 0 }
   background: var(--ivory);
 }
 
-/* A finger that's scrolling the page shouldn't start a lie, so only the thumb takes touches. */
+/* Only the thumb can be seen, but the slider covers most of the track. So only the thumb takes
+   touches, or a tap or a sideways swipe on what looks like a diagram would start a lie. Scrolling
+   needs no rule here, since slider.stet guards every slider against that. */
 @media (pointer: coarse) {
   .slider { --thumb: 18px; pointer-events: none }
   .slider::-webkit-slider-thumb { pointer-events: auto; opacity: 0.7 }
