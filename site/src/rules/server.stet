@@ -1,6 +1,7 @@
 // A court server, as the simulation sees it: its clock, the true time that the clock can't see, and
 // the filings that it has stamped.
 import ./marzullo { is_ruled_out, majority_of, votes_for }
+import ./promised
 import ./review { Review, review_of }
 import ./review_record { ReviewRecord }
 import ./server_clock { ServerClock, is_wider }
@@ -79,7 +80,9 @@ pub type Server {
   // Its crystal has timed each filing's age to within 5 ms a second.
   claim every filing in @filings {
     counted = @clock.count - filing.count
-    995 * counted <= (@now - filing.arrived) * 1_000_000 <= 1005 * counted
+    promised.shortest_count * counted
+      <= (@now - filing.arrived) * 1_000_000
+      <= promised.longest_count * counted
   }
   claim @review_record.notes.size <= @filings.size
   claim every i, note in @review_record.notes {
@@ -122,14 +125,26 @@ pub fn Server.new(now: Int, offset: BootOffset, drift: Drift) -> Server {
 pub fn Server.run_for(edit self, millis: Size) {
   claim if millis > 0 { is_wider(@clock.bounds, old @clock.bounds) }
   claim @now == old @now + millis
-  claim 946_000 * millis <= @clock.reading - old @clock.reading <= 1_055_000 * millis
-  claim @clock.bounds.growth_from(old @clock.bounds) >= 9960 * millis
+  claim @has_kept_pace(old self, millis)
+  claim @has_widened_since(old self)
 
   // The clock ticks by what its crystal counts, and nothing else happens to it.
   claim @clock == (old @clock).after_tick(millis * (1000 + @drift))
 
   @clock.tick(millis * (1000 + @drift))
   @now += millis
+}
+
+// In these true milliseconds, its clock has run at close to the true speed.
+pub spec fn Server.has_kept_pace(self, before: Server, millis: Int) -> Bool {
+  promised.slowest_pace * millis
+    <= @clock.reading - before.clock.reading
+    <= promised.fastest_pace * millis
+}
+
+// Its range has widened by at least as much as the slowest crystal would have made it.
+pub spec fn Server.has_widened_since(self, before: Server) -> Bool {
+  @clock.bounds.growth_from(before.clock.bounds) >= promised.least_widening * (@now - before.now)
 }
 
 pub fn Server.hear(edit self, replies: [Span], asked: Size) {

@@ -2,6 +2,7 @@
 // reply. It counts in nanoseconds, where every change of speed is exact, so its state doesn't
 // depend on how time is cut into ticks.
 import ./marzullo { Agreement, find_agreement, is_ruled_out, votes_for }
+import ./promised
 import ./span { Span }
 
 pub const nanos_per_milli = 1_000_000
@@ -65,8 +66,8 @@ pub fn ServerClock.tick(edit self, counted: Size) {
   claim if counted > 0 { is_wider(@bounds, old @bounds) }
 
   // Each end of the bounds keeps pace with the crystal, and spreads by just 5 ms a second.
-  claim 1000 * (@bounds.earliest - old @bounds.earliest) == 995 * nominal
-  claim 1000 * (@bounds.latest - old @bounds.latest) == 1005 * nominal
+  claim 1000 * (@bounds.earliest - old @bounds.earliest) == promised.shortest_count * nominal
+  claim 1000 * (@bounds.latest - old @bounds.latest) == promised.longest_count * nominal
 
   adjustment = @correction.clamp(-counted * @slew, counted * @slew)
   @reading += counted * nanos_per_micro + adjustment
@@ -240,9 +241,10 @@ pub fn ServerClock.look_back(self, count: Int) -> Span {
 
   // For each second since, the earliest end goes back 1.005 s and the latest 0.995 s. Rounding
   // outward then adds less than a millisecond at each.
-  spec since = @count - count
-  claim 0 <= @bounds.earliest - 1005 * since - result.earliest * 1_000_000 < 1_000_000
-  claim 0 <= result.latest * 1_000_000 - (@bounds.latest - 995 * since) < 1_000_000
+  spec earliest = @bounds.earliest - promised.longest_count * (@count - count)
+  spec latest = @bounds.latest - promised.shortest_count * (@count - count)
+  claim 0 <= earliest - result.earliest * 1_000_000 < 1_000_000
+  claim 0 <= result.latest * 1_000_000 - latest < 1_000_000
 
   counted = @count - count
   in_millis(

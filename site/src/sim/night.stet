@@ -1,5 +1,6 @@
 // The whole court through one night. Nothing here is left to chance or to the frame rate, so the
 // same actions at the same times always give the same night.
+import ../rules/promised
 import ../rules/server { Filing, keeps_filings }
 import ./action { Action, jump_size }
 import ./event { Event, LogEntry }
@@ -24,7 +25,8 @@ pub type Night {
   claim every i, station in @stations { Int(station.office) == i and station.server.now == @now }
   // Every server has polled in the last four seconds, and since the last change to any source.
   claim every station in @stations {
-    0 <= @now - station.last_poll.at <= @now.floor_mod(4000) and station.is_up_to_date(@conditions)
+    0 <= @now - station.last_poll.at <= @now.floor_mod(promised.poll_gap)
+      and station.is_up_to_date(@conditions)
   }
   // Whatever happens in the night, no filing is changed or dropped.
   claim every method { carries_on(old @stations, @stations) }
@@ -41,17 +43,17 @@ pub type Night {
   // An unsynchronized server's range grows by about 10 ms a second. A longer run could have had a
   // majority and lost it again.
   claim every method {
-    if @now - old @now <= 4000 {
+    if @now - old @now <= promised.poll_gap {
       every i, station in @stations {
-        station.server.clock.is_synchronized() or has_spread((old @stations)[i], station)
+        station.server.clock.is_synchronized()
+          or station.server.has_widened_since((old @stations)[i].server)
       }
     }
   }
 
-// Its range has grown by 10 ms for each second that the slowest crystal would have counted.
-spec fn has_spread(before: Station, after: Station) -> Bool {
-  after.server.clock.bounds.growth_from(before.server.clock.bounds)
-    >= 9960 * (after.server.now - before.server.now)
+spec fn all_keep_pace(before: [Station], after: [Station], millis: Int) -> Bool {
+  after.size == before.size
+    and every i, station in after { station.server.has_kept_pace(before[i].server, millis) }
 }
 
 pub spec fn carries_on(before: [Station], after: [Station]) -> Bool {
@@ -96,32 +98,24 @@ pub fn Night.run_to(edit self, time: Int) {
   claim @now == max(old @now, time)
   claim keeps_reviews(old @stations, @stations)
 
-  // Polls and all, each clock runs at 94.6% to 105.5% of the true speed.
-  claim every i, station in @stations {
-    946_000 * (@now - old @now)
-      <= station.server.clock.reading - (old @stations)[i].server.clock.reading
-      <= 1_055_000 * (@now - old @now)
-  }
+  // Polls and all, each clock runs at close to the true speed.
+  claim all_keep_pace(old @stations, @stations, @now - old @now)
 
   while @now < time {
     invariant every station in @stations { station.is_up_to_date(@conditions) }
     invariant are_mostly_lying(@conditions) or misleads_none(old @stations, @stations)
     invariant every station in @stations {
-      0 <= @now - station.last_poll.at <= @now.floor_mod(4000)
+      0 <= @now - station.last_poll.at <= @now.floor_mod(promised.poll_gap)
     }
 
     invariant every i, station in @stations {
-      if @now - @now.floor_mod(4000) <= old @now
-          or (@now - old @now <= 4000 and not station.server.clock.is_synchronized()) {
-        has_spread((old @stations)[i], station)
+      if @now - @now.floor_mod(promised.poll_gap) <= old @now
+          or (@now - old @now <= promised.poll_gap and not station.server.clock.is_synchronized()) {
+        station.server.has_widened_since((old @stations)[i].server)
       }
     }
 
-    invariant every i, station in @stations {
-      946_000 * (@now - old @now)
-        <= station.server.clock.reading - (old @stations)[i].server.clock.reading
-        <= 1_055_000 * (@now - old @now)
-    }
+    invariant all_keep_pace(old @stations, @stations, @now - old @now)
 
     step = min(time - @now, sample_interval - @now.floor_mod(sample_interval))
     for edit station in @stations { station.server.run_for(step) }
@@ -129,11 +123,7 @@ pub fn Night.run_to(edit self, time: Int) {
     @now += step
 
     // Stated before the poll, the clocks' speed is quicker to prove.
-    prove every i, station in @stations {
-      946_000 * (@now - old @now)
-        <= station.server.clock.reading - (old @stations)[i].server.clock.reading
-        <= 1_055_000 * (@now - old @now)
-    }
+    prove all_keep_pace(old @stations, @stations, @now - old @now)
 
     do_what_is_due(edit @stations, @conditions, @now, edit @log)
   }
@@ -258,8 +248,12 @@ spec fn Night.has_called_fairly(self, office: Office) -> Bool {
   // leaves a filing in doubt only close to midnight, and closer still if that majority isn't
   // lagging.
   heeds_an_honest_majority = if not station.is_unplugged {
-    (if are_mostly_honest(@conditions, 1300) { is_called_well(filing, 1340) })
-      and (if are_mostly_honest(@conditions, 400) { is_called_well(filing, 440) })
+    (if are_mostly_honest(@conditions, promised.lagging_spread) {
+      is_called_well(filing, promised.lagging_doubt)
+    })
+      and (if are_mostly_honest(@conditions, promised.prompt_spread) {
+        is_called_well(filing, promised.prompt_doubt)
+      })
   }
 
   // Without a majority of liars, it miscalls nobody if it's synchronized or hears an honest source.

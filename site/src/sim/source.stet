@@ -1,5 +1,6 @@
 // The time sources, and what each one replies in the condition that it's in.
 import random
+import ../rules/promised
 import ../rules/span { Span }
 
 // `margin` is the error that a source admits to, in milliseconds either way.
@@ -32,7 +33,7 @@ pub spec fn Condition.answers(self) -> Bool { not @is_silent and not @is_removed
 
 // How far its reply can reach from the time that it claims, in milliseconds either way.
 pub spec fn Condition.reach(self) -> Int {
-  if @is_lagging { 1300 } else { 400 }
+  if @is_lagging { promised.lagging_spread } else { promised.prompt_spread }
 }
 
 // Whether a source in this condition could give this reply at this time.
@@ -47,7 +48,7 @@ pub spec fn count_in_use(conditions: [Condition]) -> Int {
 }
 
 // Whether more than half of the sources in use answer honestly, with replies of at most this reach.
-// A reach of 1300 counts every honest source, and one of 400 only those that don't lag.
+// `lagging_spread` counts every honest source, and `prompt_spread` only those that don't lag.
 pub spec fn are_mostly_honest(conditions: [Condition], reach: Int) -> Bool {
   2 * count_honest(conditions, reach) > count_in_use(conditions)
 }

@@ -1,5 +1,6 @@
 // One of the court's servers, with its network link and the records that the console draws.
 import ../rules/marzullo { votes_for }
+import ../rules/promised
 import ../rules/server { BootOffset, Drift, Server }
 import ../rules/span { Span }
 import ./source {
@@ -133,7 +134,7 @@ pub fn Station.poll(edit self, conditions: [Condition]) {
 
   // An honest source that it hears votes for the true time.
   prove if @hears_the_truth(conditions) { votes_among(@last_poll.replies, now) > 0 } by {
-    honest_sources_decide(conditions, @last_poll.replies, now, 1300, now)
+    honest_sources_decide(conditions, @last_poll.replies, now, promised.lagging_spread, now)
   }
 
   // Only the sources that answer can vote.
@@ -185,9 +186,9 @@ pub spec fn Station.hears_the_truth(self, conditions: [Condition]) -> Bool {
 }
 
 // Since a poll that left its range within `reach` of the true time, the crystal's drift and
-// tolerance have moved each end by at most 10 ms a second.
+// tolerance have taken each end only a little further from it.
 pub spec fn Station.is_guided_within(self, reach: Int) -> Bool {
-  nanos = reach * 1_000_000 + (@server.now - @last_poll.at) * 10_000
+  nanos = reach * 1_000_000 + (@server.now - @last_poll.at) * promised.most_straying
   @server.clock.is_synchronized()
     and not @server.is_misled
     and @server.clock.bounds.is_within(nanos, @server.now * 1_000_000)
