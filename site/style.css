@@ -16,7 +16,7 @@
   --good: #5fd3a0;
   --doubt: #f2c14e;
   --bad: #ff8a7a;
-  --wrong: #e9a0ff;
+  --miscalled: #e9a0ff;
   --background: light-dark(#fff, #0b101a);
   --card: light-dark(#fff, #131b29);
   --popover: light-dark(#fff, #182233);

@@ -5,7 +5,7 @@ import widgets/tooltips
 import ./console
 import ./keys
 import ./views/docket { Docket }
-import ./views/drift_chart { shared_reach }
+import ./views/drift_chart { shared_half_height }
 import ./views/drill_picker { DrillPicker }
 import ./views/help { Help }
 import ./views/logbook { Logbook }
@@ -17,7 +17,7 @@ import ./views/verdicts { Verdicts }
 
 view Page() {
   var listener = shortcuts.Listener()
-  live reach = shared_reach(console.replay.night.stations)
+  live chart_half_height = shared_half_height(console.replay.night.stations)
 
   <main
     class="dark"
@@ -38,7 +38,7 @@ view Page() {
     <Transport/>
     <div class="servers">
       for station in console.replay.night.stations {
-        <ServerCard station={station} reach={@reach}/>
+        <ServerCard station={station} chart_half_height={@chart_half_height}/>
       }
     </div>
     <div class="pair">

@@ -58,7 +58,7 @@ test "the report's lines end in CR LF, and no cell is quoted or could be taken f
 
 const unsynchronized = "Stamped while unsynchronized"
 const skipped = "Skipped by the last review"
-const was_on_time = "On time in an earlier review"
+const on_time_in_review = "On time in an earlier review"
 
 fn filings_with(tab: BrowserTab, caution: Str) -> List<Int> {
   var numbers = List<Int>()
@@ -116,8 +116,8 @@ test "the report and the receipts say when a review has taken back an on time" {
   for _ in 0..2 {
     tab.press("r")
     expect tally(tab) == "8 1 10 4" and cautions(tab)[0] == ""
-    expect filings_with(tab, was_on_time) == [9, 10, 11]
-    expect receipts_with(tab, was_on_time) == [9, 10, 11]
+    expect filings_with(tab, on_time_in_review) == [9, 10, 11]
+    expect receipts_with(tab, on_time_in_review) == [9, 10, 11]
     expect download(tab)[11]
       == "11,Reyes v. Bright Dairy,Civil,00:00:00.091,23:59:58.744,00:00:01.446,Uncertain,00:00:00.173,00:00:00.860,No,Late,Stamped while unsynchronized; On time in an earlier review"
   }
@@ -125,7 +125,8 @@ test "the report and the receipts say when a review has taken back an on time" {
   for source in ["Roof GPS", "Longwave radio"] { tab.click("Lie: {source}") }
   tab.press("r")
   expect tally(tab) == "11 3 5 0"
-  expect filings_with(tab, was_on_time).is_empty() and receipts_with(tab, was_on_time).is_empty()
+  expect filings_with(tab, on_time_in_review).is_empty()
+    and receipts_with(tab, on_time_in_review).is_empty()
 }
 
 test "an honest review can take back an on time too, until it's wound back" {
@@ -135,7 +136,8 @@ test "an honest review can take back an on time too, until it's wound back" {
   tab.press("r")
   go_to(tab, 20_000)
   tab.press("r")
-  expect tab.count("State v. Okafor: Uncertain") == 1 and filings_with(tab, was_on_time) == [12]
+  expect tab.count("State v. Okafor: Uncertain") == 1
+    and filings_with(tab, on_time_in_review) == [12]
   go_to(tab, 19_000)
   expect tab.count("State v. Okafor: On time") == 1 and cautions(tab)[11] == unsynchronized
 }

@@ -50,9 +50,9 @@ test "R reviews, and winding back past it leaves it to be played again" {
 test "a review clears the miscalls, and the outcome still says what doing nothing would do" {
   tab = open_at_end("Conspiracy")
   repair(tab)
-  expect tab.count(css(".filing.wrong")) == 4 and tab.count(css("#docket .miscalled")) == 4
+  expect tab.count(css(".filing.miscalled")) == 4 and tab.count(css("#docket .miscalled")) == 4
   _ = review(tab)
-  expect tab.count(css(".filing.wrong")) == 0 and tab.count(css("#docket .miscalled")) == 0
+  expect tab.count(css(".filing.miscalled")) == 0 and tab.count(css("#docket .miscalled")) == 0
   expect tab.texts(css("#outcome")) == [
     "The night is over, with 2 too close to call and 0 miscalled. Had you done nothing: 1 too close to call and 4 miscalled.",
   ]

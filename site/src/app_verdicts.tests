@@ -83,7 +83,7 @@ test "a misled server that's unplugged doesn't hear the vote split, and still mi
   tab.click("Remove: Public pool")
   go_to(tab, 20_000)
   expect tally(tab) == "8 5 6 2"
-  expect tab.texts(css("#verdicts .filing.wrong .title"))
+  expect tab.texts(css("#verdicts .filing.miscalled .title"))
     == ["✕ Reyes v. Bright Dairy", "✕ Hale v. Meridian Bank"]
 }
 

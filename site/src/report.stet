@@ -34,13 +34,13 @@ fn row_for(receipt: Receipt) -> List<Text> {
     receipt.title,
     receipt.office.label,
     format.to_milli(filing.stamp),
-    format.to_milli(filing.possible.earliest),
-    format.to_milli(filing.possible.latest),
-    filing.verdict().label,
+    format.to_milli(filing.first_range.earliest),
+    format.to_milli(filing.first_range.latest),
+    filing.first_verdict().label,
     review.map(it => format.to_milli(it.possible.earliest)) else "",
     review.map(it => format.to_milli(it.possible.latest)) else "",
     review.map(it => if it.is_contradicted { "Yes" } else { "No" }) else "",
-    receipt.verdict().label,
+    receipt.current_verdict().label,
     Caution.all.filter(it => receipt.needs(it)).map(it => it.label).join("; "),
   ]
 }

@@ -18,7 +18,7 @@ fn watch_review(replay: Replay) -> Seen {
     server = replay.night.stations[Int(receipt.office)].server
     if not server.clock.is_synchronized() {
       seen.skipped.push(receipt.filing.number)
-    } else if receipt.verdict() == :on_time {
+    } else if receipt.current_verdict() == :on_time {
       seen.on_time.push(receipt.filing.number)
     }
   }
@@ -34,7 +34,7 @@ fn cautions_from(reviews: [Seen], receipt: Receipt) -> Text {
     cautions.push("Skipped by the last review")
   }
 
-  if receipt.verdict() != :on_time and reviews.any(seen => seen.on_time.has(number)) {
+  if receipt.current_verdict() != :on_time and reviews.any(seen => seen.on_time.has(number)) {
     cautions.push("On time in an earlier review")
   }
 

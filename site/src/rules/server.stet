@@ -20,7 +20,8 @@ pub type BootOffset = Int where -boot_error <= it <= boot_error
 pub data Filing {
   number: Int,
   stamp: Int,
-  possible: Span,
+  // The times at which its server then thought it could have arrived, whatever a review says later.
+  first_range: Span,
   was_synchronized: Bool,
   // What its server's crystal had counted when it came, which a review looks back to.
   count: Int,
@@ -29,17 +30,16 @@ pub data Filing {
   was_misled: Bool = false,
 }
 
-// Its first verdict, whatever a review says later.
-pub fn Filing.verdict(self) -> Verdict {
-  claim (result == :late) == (@possible.earliest > 0)
-  claim (result == :on_time) == (@possible.latest <= 0)
+pub fn Filing.first_verdict(self) -> Verdict {
+  claim (result == :late) == (@first_range.earliest > 0)
+  claim (result == :on_time) == (@first_range.latest <= 0)
 
-  judge(@possible)
+  judge(@first_range)
 }
 
 // Nobody who filed in time is called late, and nobody late is called on time.
 pub spec fn Filing.is_called_fairly(self) -> Bool {
-  @verdict() != if @arrived <= 0 { Verdict.late } else { Verdict.on_time }
+  @first_verdict() != if @arrived <= 0 { Verdict.late } else { Verdict.on_time }
 }
 
 // The same, of the verdict that this range would give it.
@@ -50,10 +50,10 @@ pub spec fn Filing.is_called_fairly_by(self, range: Span) -> Bool {
 // What a filer can count on from a review, given whether the server that made it was misled.
 pub spec fn Filing.is_safe_with(self, review: Review, was_misled: Bool) -> Bool {
   range = review.possible
-  (if @verdict() == :on_time { review.verdict() != :late })
+  (if @first_verdict() == :on_time { review.verdict() != :late })
     and (if not was_misled and @is_called_fairly() { @is_called_fairly_by(range) })
     and if not was_misled and not @was_misled {
-      range.has(@arrived) and @possible.covers(range) and not review.is_contradicted
+      range.has(@arrived) and @first_range.covers(range) and not review.is_contradicted
     }
 }
 
@@ -74,7 +74,7 @@ pub type Server {
   claim every filing in @filings { filing.stamp <= @clock.stamp() }
   // Only a filing that it took while misled can be miscalled at first.
   claim every filing in @filings {
-    filing.was_misled or (filing.possible.has(filing.arrived) and filing.is_called_fairly())
+    filing.was_misled or (filing.first_range.has(filing.arrived) and filing.is_called_fairly())
   }
   claim @is_misled or @clock.allows(@now)
   // Its crystal has timed each filing's age to within 5 ms a second.
@@ -200,7 +200,7 @@ pub fn Server.stamp_filing(edit self, number: Int) -> ignorable Filing {
   claim @filings.size == old @filings.size + 1 and @filings.last() == result
   claim result.arrived == @now
   claim result.stamp == @clock.stamp()
-  claim result.possible == @clock.possible()
+  claim result.first_range == @clock.possible()
   claim result.was_synchronized == @clock.is_synchronized()
   claim result.was_misled == @is_misled and result.number == number
   claim result.count == @clock.count
@@ -209,7 +209,7 @@ pub fn Server.stamp_filing(edit self, number: Int) -> ignorable Filing {
   filing = Filing {
     number,
     stamp: @clock.stamp(),
-    possible: @clock.possible(),
+    first_range: @clock.possible(),
     was_synchronized: @clock.is_synchronized(),
     count: @clock.count,
     arrived: @now,
@@ -229,7 +229,7 @@ pub fn Server.review(edit self) {
     return
   }
 
-  reviews = @filings.map(filing => review_of(filing.possible, @clock.look_back(filing.count)))
+  reviews = @filings.map(filing => review_of(filing.first_range, @clock.look_back(filing.count)))
   @review_record = @review_record.with_reviews(reviews, @is_misled)
 }
 
@@ -255,13 +255,13 @@ pub spec fn Server.has_just_reviewed(self) -> Bool {
   @review_record.was_misled == @is_misled
     and notes.size == @filings.size
     and every i, filing in @filings {
-      notes[i].review == review_of(filing.possible, @clock.look_back(filing.count))
+      notes[i].review == review_of(filing.first_range, @clock.look_back(filing.count))
     }
 }
 
-// It's synchronized with the true time, and its range reaches no more than this from it.
-pub spec fn Server.knows_time_within(self, reach: Int) -> Bool {
-  @clock.is_synchronized() and not @is_misled and @clock.possible().is_within(reach, @now)
+// It's synchronized with the true time, and its range is within this many milliseconds of it.
+pub spec fn Server.knows_time_within(self, distance: Int) -> Bool {
+  @clock.is_synchronized() and not @is_misled and @clock.possible().is_within(distance, @now)
 }
 
 // How far ahead of the true time its clock is, in milliseconds.

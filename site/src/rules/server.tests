@@ -8,14 +8,14 @@ test "a filing that's stamped after midnight by a fast clock can still be surely
   var server = Server(-500, 900, 0)
   server.hear([Span(-600, -400)], 1)
   server.stamp_filing(1)
-  expect (server.filings[0].stamp, server.filings[0].verdict()) == (400, :on_time)
+  expect (server.filings[0].stamp, server.filings[0].first_verdict()) == (400, :on_time)
 }
 
 test "a lying majority misleads a server into calling a timely filing late" {
   var server = Server(-500, 0, 0)
   server.hear([Span(-600, -400), Span(300, 500), Span(300, 500)], 3)
   server.stamp_filing(1)
-  expect server.is_misled and server.filings[0].verdict() == :late
+  expect server.is_misled and server.filings[0].first_verdict() == :late
 }
 
 test "being told that it's an hour earlier doesn't turn the stamps back" {
@@ -54,7 +54,7 @@ test "a misled server stays so until it hears the truth, and is sure once a majo
   server.stamp_filing(4)
   server.hear([Span(-600, -400)], 1)
   server.stamp_filing(5)
-  expect server.filings.map(filing => (filing.was_misled, filing.verdict()))
+  expect server.filings.map(filing => (filing.was_misled, filing.first_verdict()))
     == [(true, :late), (true, :late), (true, :late), (false, :uncertain), (false, :on_time)]
 }
 
@@ -72,7 +72,7 @@ test "a review waits for a majority, and covers only the filings so far" {
   server.review()
   server.stamp_filing(2)
   expect reviewed_ranges(server) == [Span(-650, -350)]
-  expect server.filings[0].possible == Span(-1500, 500)
+  expect server.filings[0].first_range == Span(-1500, 500)
   server.hear([], 1)
   server.review()
   expect reviewed_ranges(server) == [Span(-650, -350)]

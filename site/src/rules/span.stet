@@ -30,8 +30,8 @@ pub fn Span.narrowed_to(self, other: Span) -> Span {
   Span(max(@earliest, other.earliest), min(@latest, other.latest))
 }
 
-pub spec fn Span.is_within(self, reach: Int, time: Int) -> Bool {
-  time - reach <= @earliest and @latest <= time + reach
+pub spec fn Span.is_within(self, distance: Int, time: Int) -> Bool {
+  time - distance <= @earliest and @latest <= time + distance
 }
 
 pub fn Span.width(self) -> Int { @latest - @earliest }

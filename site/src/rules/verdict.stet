@@ -24,7 +24,7 @@ pub fn judge(possible: Span) -> Verdict {
 }
 
 // Whether the verdict says something false of a filing that truly arrived at this time.
-pub fn Verdict.is_wrong_for(self, arrived: Int) -> Bool {
+pub fn Verdict.miscalls(self, arrived: Int) -> Bool {
   claim result == (self == if arrived <= 0 { Verdict.late } else { Verdict.on_time })
 
   match self {

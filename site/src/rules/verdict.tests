@@ -6,8 +6,8 @@ test "a range that only touches midnight is never late" {
   expect judge(Span(1, 400)) == :late
 }
 
-test "only a sure verdict can be wrong" {
-  expect Verdict.late.is_wrong_for(0) and not Verdict.late.is_wrong_for(1)
-  expect Verdict.on_time.is_wrong_for(1) and not Verdict.on_time.is_wrong_for(0)
-  expect not Verdict.uncertain.is_wrong_for(each(-1, 0, 1))
+test "only a sure verdict can miscall a filing" {
+  expect Verdict.late.miscalls(0) and not Verdict.late.miscalls(1)
+  expect Verdict.on_time.miscalls(1) and not Verdict.on_time.miscalls(0)
+  expect not Verdict.uncertain.miscalls(each(-1, 0, 1))
 }

@@ -23,7 +23,7 @@ pub fn Event.text(self) -> Text {
   match self {
     :did(action) => action.text()
     :filed(office, filing) =>
-      "{office.label} stamped it {format.to_milli(filing.stamp)}. {filing.verdict().label}."
+      "{office.label} stamped it {format.to_milli(filing.stamp)}. {filing.first_verdict().label}."
     :asked_to_set(office, summary) => summary.text(office)
     :reviewed(summary) => summary.text()
     :lost_majority(offices) => "Unsynchronized: {names(offices)}."

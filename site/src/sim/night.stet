@@ -236,7 +236,7 @@ spec fn Night.has_just_stamped(self, office: Office) -> Bool {
   server.filings.last() is some(filing)
     and filing.arrived == @now
     and filing.stamp == server.clock.stamp()
-    and filing.possible == server.clock.possible()
+    and filing.first_range == server.clock.possible()
 }
 
 // That server's last filing has as good a verdict as its sources allow, whatever happened earlier.
@@ -267,7 +267,7 @@ spec fn Night.has_called_fairly(self, office: Office) -> Bool {
 // It isn't miscalled, and is uncertain only if it came within `doubt` milliseconds of midnight.
 pub spec fn is_called_well(filing: Filing, doubt: Int) -> Bool {
   filing.is_called_fairly()
-    and if filing.verdict() == :uncertain { -doubt < filing.arrived <= doubt }
+    and if filing.first_verdict() == :uncertain { -doubt < filing.arrived <= doubt }
 }
 
 spec fn is_set_only_with_a_majority(before: Station, after: Station) -> Bool {

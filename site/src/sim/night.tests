@@ -52,7 +52,7 @@ test "two liars can't leave a filing in doubt half a second from midnight" {
   var night = night_after([:set_lie(:gps, lie), :set_lie(:lab, lie)])
   night.run_to(arrival)
   for office in Office.all { night.apply(:file(office, "Roe v. Doe")) }
-  expect night.stations.all(station => station.server.filings[0].verdict() == verdict)
+  expect night.stations.all(station => station.server.filings[0].first_verdict() == verdict)
 }
 
 test "a lagging source still agrees, with a range that's wider by the round trip" {

@@ -14,46 +14,45 @@ pub data Receipt {
   // Whether it had come by the last review, and that skipped its server.
   was_skipped: Bool,
   // Whether any review so far has called it on time.
-  was_ever_on_time: Bool,
+  was_on_time_in_review: Bool,
 }
 
 // A reason for the clerk to look twice at a verdict.
-pub table Caution | label: Str {
-  unsynchronized  | "Stamped while unsynchronized"
-  skipped         | "Skipped by the last review"
-  once_on_time    | "On time in an earlier review"
+pub table Caution   | label: Str {
+  unsynchronized    | "Stamped while unsynchronized"
+  skipped           | "Skipped by the last review"
+  on_time_in_review | "On time in an earlier review"
 }
 
-// The range that stands.
-pub fn Receipt.possible(self) -> Span {
-  claim result == if @review is some(review) { review.possible } else { @filing.possible }
+// The range that stands, which is the last review's if there was one.
+pub fn Receipt.current_range(self) -> Span {
+  claim result == if @review is some(review) { review.possible } else { @filing.first_range }
 
-  @review?.possible else @filing.possible
+  @review?.possible else @filing.first_range
 }
 
-// The verdict that stands.
-pub fn Receipt.verdict(self) -> Verdict {
-  claim (result == :late) == (@possible().earliest > 0)
-  claim (result == :on_time) == (@possible().latest <= 0)
+pub fn Receipt.current_verdict(self) -> Verdict {
+  claim (result == :late) == (@current_range().earliest > 0)
+  claim (result == :on_time) == (@current_range().latest <= 0)
 
-  judge(@possible())
+  judge(@current_range())
 }
 
-pub fn Receipt.is_changed(self) -> Bool { @verdict() != @filing.verdict() }
+pub fn Receipt.is_changed(self) -> Bool { @current_verdict() != @filing.first_verdict() }
 
 pub fn Receipt.needs(self, caution: Caution) -> Bool {
   match caution {
     :unsynchronized => not @filing.was_synchronized
     :skipped => @was_skipped
-    :once_on_time => @was_ever_on_time and @verdict() != :on_time
+    :on_time_in_review => @was_on_time_in_review and @current_verdict() != :on_time
   }
 }
 
-pub fn Receipt.is_wrong(self) -> Bool {
-  claim result == not @filing.is_called_fairly_by(@possible())
+pub fn Receipt.is_miscalled(self) -> Bool {
+  claim result == not @filing.is_called_fairly_by(@current_range())
   claim if @review is none { result == not @filing.is_called_fairly() }
 
-  @verdict().is_wrong_for(@filing.arrived)
+  @current_verdict().miscalls(@filing.arrived)
 }
 
 // They're in the order that they truly arrived.
@@ -72,9 +71,9 @@ pub fn receipts_of(night: Night) -> List<Receipt> {
           and receipt.review == record.notes.get(i)?.review
           and receipt.needs(:unsynchronized) == not filing.was_synchronized
           and receipt.needs(:skipped) == (i < record.skipped_count)
-          and receipt.needs(:once_on_time)
+          and receipt.needs(:on_time_in_review)
             == (record.notes.get(i)?.was_on_time_in_review == true
-              and receipt.verdict() != :on_time)
+              and receipt.current_verdict() != :on_time)
       }
     }
   }
@@ -83,7 +82,7 @@ pub fn receipts_of(night: Night) -> List<Receipt> {
 
   // Whoever was told "on time" is never told "late".
   claim every receipt in result {
-    if receipt.filing.verdict() == :on_time { receipt.verdict() != :late }
+    if receipt.filing.first_verdict() == :on_time { receipt.current_verdict() != :late }
   }
 
   // Unless its server was misled when it last reviewed, a fair verdict stays fair. If it wasn't
@@ -92,9 +91,10 @@ pub fn receipts_of(night: Night) -> List<Receipt> {
   claim every receipt in result {
     filing = receipt.filing
     if not night.stations[Int(receipt.office)].server.review_record.was_misled {
-      (if filing.is_called_fairly() { not receipt.is_wrong() })
+      (if filing.is_called_fairly() { not receipt.is_miscalled() })
         and if not filing.was_misled {
-          receipt.possible().has(filing.arrived) and filing.possible.covers(receipt.possible())
+          receipt.current_range().has(filing.arrived)
+            and filing.first_range.covers(receipt.current_range())
         }
     }
   }
@@ -109,7 +109,7 @@ pub fn receipts_of(night: Night) -> List<Receipt> {
         filing,
         review: record.last_review(i),
         was_skipped: record.was_skipped(i),
-        was_ever_on_time: record.was_on_time_in_review(i),
+        was_on_time_in_review: record.was_on_time_in_review(i),
       })
     }
   }
@@ -117,14 +117,14 @@ pub fn receipts_of(night: Night) -> List<Receipt> {
   receipts.sorted_by(receipt => receipt.filing.number)
 }
 
-// The wrong verdicts are also counted under what they were called.
-pub data Tally { on_time: Int, uncertain: Int, late: Int, wrong: Int }
+// The miscalled filings are also counted under what they were called.
+pub data Tally { on_time: Int, uncertain: Int, late: Int, miscalled: Int }
 
 pub fn tally_of(receipts: [Receipt]) -> Tally {
   Tally {
-    on_time: receipts.count(receipt => receipt.verdict() == :on_time),
-    uncertain: receipts.count(receipt => receipt.verdict() == :uncertain),
-    late: receipts.count(receipt => receipt.verdict() == :late),
-    wrong: receipts.count(receipt => receipt.is_wrong()),
+    on_time: receipts.count(receipt => receipt.current_verdict() == :on_time),
+    uncertain: receipts.count(receipt => receipt.current_verdict() == :uncertain),
+    late: receipts.count(receipt => receipt.current_verdict() == :late),
+    miscalled: receipts.count(receipt => receipt.is_miscalled()),
   }
 }

@@ -2,7 +2,7 @@ import ./receipt { Tally, receipts_of, tally_of }
 import ./source { Source }
 
 // Twelve filings come well before midnight, two within 70 ms of it, and five well after.
-const best_tally = Tally { on_time: 12, uncertain: 2, late: 5, wrong: 0 }
+const best_tally = Tally { on_time: 12, uncertain: 2, late: 5, miscalled: 0 }
 const two_removals: List<Action> = [:set_removed(:pool, true), :set_removed(:state, true)]
 
 fn outcome(drill: Drill, moves: [Action]) -> Tally {
@@ -17,33 +17,33 @@ test "one liar or a runaway clock changes no verdict" {
 }
 
 test "lag leaves in doubt the filings from half a second before midnight to a second after" {
-  expect outcome(:slow_network, []) == Tally { on_time: 11, uncertain: 5, late: 3, wrong: 0 }
+  expect outcome(:slow_network, []) == Tally { on_time: 11, uncertain: 5, late: 3, miscalled: 0 }
 }
 
-test "a blackout costs certainty, but wrongs nobody" {
+test "a blackout costs certainty, but miscalls nobody" {
   // By midnight the ranges reach about 1.35 s either way from clocks that have drifted by +0.64,
   // -0.85 and +0.21 s. That leaves four filings in doubt at Civil, three at Criminal and two at
   // Appeals.
-  expect outcome(:blackout, []) == Tally { on_time: 8, uncertain: 9, late: 2, wrong: 0 }
+  expect outcome(:blackout, []) == Tally { on_time: 8, uncertain: 9, late: 2, miscalled: 0 }
 }
 
 test "a conspiracy has the last second's four timely filings called late" {
-  expect outcome(:conspiracy, []) == Tally { on_time: 8, uncertain: 1, late: 10, wrong: 4 }
+  expect outcome(:conspiracy, []) == Tally { on_time: 8, uncertain: 1, late: 10, miscalled: 4 }
 }
 
 test "a conspiracy that's cut to two against two leaves those four in doubt" {
   expect outcome(:conspiracy, [:set_removed(:pool, true)])
-    == Tally { on_time: 8, uncertain: 7, late: 4, wrong: 0 }
+    == Tally { on_time: 8, uncertain: 7, late: 4, miscalled: 0 }
 }
 
-test "one liar wrongs nobody, even when two other sources have vanished" {
+test "one liar miscalls nobody, even when two other sources have vanished" {
   moves: List<Action> = [:set_silent(:lab, true), :set_silent(:state, true), :set_lie(:gps, 250)]
-  expect outcome(:calm, moves).wrong == 0
+  expect outcome(:calm, moves).miscalled == 0
 }
 
-test "one liar wrongs nobody, even when only one other source is left" {
+test "one liar miscalls nobody, even when only one other source is left" {
   removals = [Source.lab, :state, :radio].map(source => Action.set_removed(source, true))
-  expect outcome(:calm, removals + [Action.set_lie(:gps, 250)]).wrong == 0
+  expect outcome(:calm, removals + [Action.set_lie(:gps, 250)]).miscalled == 0
 }
 
 test "removing two of the three bad sources mends each of those nights" {

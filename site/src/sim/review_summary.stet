@@ -11,7 +11,7 @@ pub fn summarize_review(stations: [Station]) -> ReviewSummary {
     server = station.server
     if not server.clock.is_synchronized() { skipped.push(station.office) }
     for i, note in server.review_record.notes {
-      if note.review.verdict() != server.filings[i].verdict() { changed += 1 }
+      if note.review.verdict() != server.filings[i].first_verdict() { changed += 1 }
     }
   }
 

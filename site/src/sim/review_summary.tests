@@ -17,8 +17,8 @@ fn review_after(edit replay: Replay, moves: [Action]) -> ReviewSummary {
 }
 
 fn tally(replay: Replay) -> (Int, Int, Int, Int) {
-  Tally { on_time, uncertain, late, wrong } = tally_of(receipts_of(replay.night))
-  (on_time, uncertain, late, wrong)
+  Tally { on_time, uncertain, late, miscalled } = tally_of(receipts_of(replay.night))
+  (on_time, uncertain, late, miscalled)
 }
 
 fn review_for(replay: Replay, title: Str) -> Review? {
@@ -99,7 +99,7 @@ test "a misled review makes nobody late who was on time, and the next puts it ri
   expect tally(replay) == (8, 4, 7, 1)
   expect review_for(replay, "Reyes v. Bright Dairy")
     == Review { possible: Span(-749, 839), is_contradicted: true }
-  expect receipts_of(replay.night).filter(it => it.is_wrong()).map(it => it.title)
+  expect receipts_of(replay.night).filter(it => it.is_miscalled()).map(it => it.title)
     == ["Hale v. Meridian Bank"]
   expect review_after(edit replay, [:set_lie(:pool, 0), :set_lie(:state, 0), :set_lie(:lab, 0)])
     == ReviewSummary { skipped: [], changed: 0 }
@@ -119,7 +119,8 @@ test "whatever was done, a review is logged truly and changes only the servers' 
     before = copy replay.night
     summary = review_after(edit replay, [])
     receipts = receipts_of(replay.night)
-    expect summary.changed == receipts.count(it => it.verdict() != it.filing.verdict())
+    expect summary.changed
+      == receipts.count(it => it.current_verdict() != it.filing.first_verdict())
     expect replay.night.log.size == before.log.size + 1
     for i, station in replay.night.stations {
       was = before.stations[i]

@@ -40,9 +40,9 @@ test "a runaway clock is set back, and the setting is wound back and replayed" {
   for _ in 0..2 {
     replay.seek(night_end)
     expect tally_of(receipts_of(replay.night))
-      == Tally { on_time: 12, uncertain: 2, late: 5, wrong: 0 }
+      == Tally { on_time: 12, uncertain: 2, late: 5, miscalled: 0 }
     filing = receipt_for(replay, "State v. Okafor").filing
-    expect (filing.stamp, filing.possible) == (-383, Span(-605, -148))
+    expect (filing.stamp, filing.first_range) == (-383, Span(-605, -148))
     replay.seek(-6000)
     expect readings(replay.night)[1] == -5163
   }
@@ -70,9 +70,9 @@ test "a review finds just what it would if no clock had been set" {
   replay.seek(night_end)
   replay.act(:review)
   expect tally_of(receipts_of(replay.night))
-    == Tally { on_time: 11, uncertain: 3, late: 5, wrong: 0 }
+    == Tally { on_time: 11, uncertain: 3, late: 5, miscalled: 0 }
   receipt = receipt_for(replay, "Nakamura v. Fenwick")
-  expect (receipt.filing.stamp, receipt.possible()) == (-501, Span(-1622, -929))
+  expect (receipt.filing.stamp, receipt.current_range()) == (-501, Span(-1622, -929))
 }
 
 test "a clock that has just stamped a filing goes back no further than that stamp" {

@@ -31,8 +31,8 @@ pub spec fn Condition.is_truthful(self) -> Bool { @lie == 0 and not @is_silent a
 
 pub spec fn Condition.answers(self) -> Bool { not @is_silent and not @is_removed }
 
-// How far its reply can reach from the time that it claims, in milliseconds either way.
-pub spec fn Condition.reach(self) -> Int {
+// How far its reply can spread from the time that it claims, in milliseconds either way.
+pub spec fn Condition.spread(self) -> Int {
   if @is_lagging { promised.lagging_spread } else { promised.prompt_spread }
 }
 
@@ -40,21 +40,22 @@ pub spec fn Condition.reach(self) -> Int {
 pub spec fn Condition.could_give(self, reply: Span?, now: Int) -> Bool {
   range = reply else return not @answers()
   claimed = now + @lie
-  @answers() and range.earliest <= claimed <= range.latest and range.is_within(@reach(), claimed)
+  @answers() and range.earliest <= claimed <= range.latest and range.is_within(@spread(), claimed)
 }
 
 pub spec fn count_in_use(conditions: [Condition]) -> Int {
   conditions.count(it => not it.is_removed)
 }
 
-// Whether more than half of the sources in use answer honestly, with replies of at most this reach.
-// `lagging_spread` counts every honest source, and `prompt_spread` only those that don't lag.
-pub spec fn are_mostly_honest(conditions: [Condition], reach: Int) -> Bool {
-  2 * count_honest(conditions, reach) > count_in_use(conditions)
+// Whether more than half of the sources in use answer honestly, with replies of at most this
+// spread. `lagging_spread` counts every honest source, and `prompt_spread` only those that don't
+// lag.
+pub spec fn are_mostly_honest(conditions: [Condition], spread: Int) -> Bool {
+  2 * count_honest(conditions, spread) > count_in_use(conditions)
 }
 
-pub spec fn count_honest(conditions: [Condition], reach: Int) -> Int {
-  conditions.count(it => it.is_truthful() and it.reach() <= reach)
+pub spec fn count_honest(conditions: [Condition], spread: Int) -> Int {
+  conditions.count(it => it.is_truthful() and it.spread() <= spread)
 }
 
 // Whether more than half of the sources in use answer with a lie.

@@ -97,9 +97,9 @@ pub fn Station.poll(edit self, conditions: [Condition]) {
 
   // While most of the sources in use answer honestly, nothing that the rest do can mislead it or
   // make it vaguer than an honest reply. If it had been misled, it's put right.
-  claim every reach: Int {
-    if not @is_unplugged and are_mostly_honest(conditions, reach) {
-      @server.knows_time_within(reach)
+  claim every spread: Int {
+    if not @is_unplugged and are_mostly_honest(conditions, spread) {
+      @server.knows_time_within(spread)
     }
   }
 
@@ -144,13 +144,13 @@ pub fn Station.poll(edit self, conditions: [Condition]) {
   }
 
   spec range = @server.clock.possible()
-  prove every reach: Int {
-    if not @is_unplugged and are_mostly_honest(conditions, reach) {
-      @server.knows_time_within(reach)
+  prove every spread: Int {
+    if not @is_unplugged and are_mostly_honest(conditions, spread) {
+      @server.knows_time_within(spread)
     }
   } by {
-    honest_sources_decide(conditions, @last_poll.replies, now, reach, range.earliest)
-    honest_sources_decide(conditions, @last_poll.replies, now, reach, range.latest)
+    honest_sources_decide(conditions, @last_poll.replies, now, spread, range.earliest)
+    honest_sources_decide(conditions, @last_poll.replies, now, spread, range.latest)
   }
 }
 
@@ -175,8 +175,8 @@ pub spec fn Station.is_up_to_date(self, conditions: [Condition]) -> Bool {
     and (if @server.clock.is_synchronized() and @server.is_misled { are_mostly_lying(conditions) })
     and (if @hears_the_truth(conditions) and @server.is_misled { are_mostly_lying(conditions) })
     and (@server.is_misled or @outlined.has(@last_poll.at))
-    and every reach: Int {
-      if not @is_unplugged and are_mostly_honest(conditions, reach) { @is_guided_within(reach) }
+    and every spread: Int {
+      if not @is_unplugged and are_mostly_honest(conditions, spread) { @is_guided_within(spread) }
     }
 }
 
@@ -185,10 +185,10 @@ pub spec fn Station.hears_the_truth(self, conditions: [Condition]) -> Bool {
   not @is_unplugged and conditions.any(it => it.is_truthful())
 }
 
-// Since a poll that left its range within `reach` of the true time, the crystal's drift and
+// Since a poll that left its range within `spread` of the true time, the crystal's drift and
 // tolerance have taken each end only a little further from it.
-pub spec fn Station.is_guided_within(self, reach: Int) -> Bool {
-  nanos = reach * 1_000_000 + (@server.now - @last_poll.at) * promised.most_straying
+pub spec fn Station.is_guided_within(self, spread: Int) -> Bool {
+  nanos = spread * 1_000_000 + (@server.now - @last_poll.at) * promised.most_straying
   @server.clock.is_synchronized()
     and not @server.is_misled
     and @server.clock.bounds.is_within(nanos, @server.now * 1_000_000)
@@ -227,26 +227,26 @@ pub fn Station.standing_of(self, source: Source, condition: Condition) -> Standi
   if reply.has(agreement.best.middle()) { :agrees } else { :unconfirmed }
 }
 
-// Every honest source votes for the true time, and against any that's out of its reach.
+// Every honest source votes for the true time, and against any that's beyond its reply's spread.
 proof fn honest_sources_decide(
   conditions: [Condition],
   replies: [Span?],
   now: Int,
-  reach: Int,
+  spread: Int,
   time: Int,
 ) {
   require replies.size == conditions.size
   require every i, reply in replies { conditions[i].could_give(reply, now) }
 
-  claim count_honest(conditions, reach) <= votes_among(replies, now)
-  claim count_honest(conditions, reach) + count_lying(conditions) <= count_in_use(conditions)
-  claim if time < now - reach or time > now + reach {
-    count_honest(conditions, reach) <= votes_against(replies, time)
+  claim count_honest(conditions, spread) <= votes_among(replies, now)
+  claim count_honest(conditions, spread) + count_lying(conditions) <= count_in_use(conditions)
+  claim if time < now - spread or time > now + spread {
+    count_honest(conditions, spread) <= votes_against(replies, time)
   }
 
   if replies.size > 0 {
     last = replies.size - 1
-    honest_sources_decide(conditions[..last], replies[..last], now, reach, time)
+    honest_sources_decide(conditions[..last], replies[..last], now, spread, time)
   }
 }
 

@@ -7,7 +7,7 @@
 .verdict { color: var(--tone) }
 .verdict:has(.changed) { white-space: normal }
 .changed { color: var(--sky) }
-.miscalled { color: var(--wrong) }
+.miscalled { color: var(--miscalled) }
 .link { color: var(--ivory); text-decoration-color: var(--input); white-space: nowrap }
 
 /* The gauge is as tall as the rows' box, which only reaches its limit when it has to scroll. */

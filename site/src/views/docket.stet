@@ -35,10 +35,10 @@ fn entry_for(receipt: Receipt) -> Entry {
     title: receipt.title,
     server: receipt.office.label,
     stamp: receipt.filing.stamp,
-    earliest: receipt.possible().earliest,
-    verdict: receipt.verdict().label,
+    earliest: receipt.current_range().earliest,
+    verdict: receipt.current_verdict().label,
     change: if receipt.is_changed() { "changed" } else { "" },
-    remark: if receipt.is_wrong() { "miscalled" } else { "" },
+    remark: if receipt.is_miscalled() { "miscalled" } else { "" },
     review: revision_of(receipt).label,
   }
 }
@@ -106,7 +106,7 @@ pub view Docket() {
 }
 
 view Cell(receipt: Receipt, field: Str, text: Str) {
-  live possible = receipt.possible()
+  live possible = receipt.current_range()
 
   match field {
     "title" => <button class="link" on.click={console.show(:receipt(receipt))}>{text}</button>
@@ -114,10 +114,10 @@ view Cell(receipt: Receipt, field: Str, text: Str) {
     "earliest" => <span class="times digits">
       "{format.to_milli(@possible.earliest)} – {format.to_milli(@possible.latest)}"
     </span>
-    "verdict" => <span class="verdict called-{receipt.verdict().name}">
+    "verdict" => <span class="verdict called-{receipt.current_verdict().name}">
       {text}
       if receipt.is_changed() { <span class="changed">", changed"</span> }
-      if receipt.is_wrong() { <span class="miscalled">", miscalled"</span> }
+      if receipt.is_miscalled() { <span class="miscalled">", miscalled"</span> }
     </span>
     else => "{text}"
   }

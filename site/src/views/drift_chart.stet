@@ -3,24 +3,25 @@ import ../sim/station { Sample, Station }
 import ./scale { Scale, whole_night }
 
 // The whole seconds either way that fit every server's night, so that their charts share a scale.
-pub fn shared_reach(stations: [Station]) -> Int {
-  var reach = 1
+pub fn shared_half_height(stations: [Station]) -> Int {
+  var half_height = 1
   for station in stations {
     for sample in station.history {
       furthest = max(sample.error.abs(), max(-sample.possible.earliest, sample.possible.latest))
-      reach = max(reach, furthest.ceil_div(1000))
+      half_height = max(half_height, furthest.ceil_div(1000))
     }
   }
 
-  reach
+  half_height
 }
 
-pub view DriftChart(name: Str, history: List<Sample>, reach: Int) {
-  live height = Scale { from: reach * 1000, to: -reach * 1000 }
+// `half_height` is how many seconds it shows above the true time, and below it.
+pub view DriftChart(name: Str, history: List<Sample>, half_height: Int) {
+  live height = Scale { from: half_height * 1000, to: -half_height * 1000 }
 
   <div class="chart">
     <div class="ticks caption">
-      <span>"+{reach} s"</span><span>"true"</span><span>"−{reach} s"</span>
+      <span>"+{half_height} s"</span><span>"true"</span><span>"−{half_height} s"</span>
     </div>
     <svg
       viewBox="0 0 100 100"

@@ -8,15 +8,15 @@ pub const around_midnight = Scale { from: -2600, to: 2600 }
 // A filing's possible range against the deadline, with a dot where it truly arrived. Once it's
 // reviewed, its first range is drawn faintly behind.
 pub view FilingTrack(receipt: Receipt) {
-  live possible = receipt.possible()
+  live possible = receipt.current_range()
   live arrived = receipt.filing.arrived
-  live first = if receipt.review is none { none } else { some(receipt.filing.possible) }
+  live first = if receipt.review is none { none } else { some(receipt.filing.first_range) }
 
   // Where the first range has an arrowhead, a distant filing's label needs no arrow of its own.
   live has_left_head = @first is some(range) and range.earliest < around_midnight.from
   live has_right_head = @first is some(range) and range.latest > around_midnight.to
 
-  <span class="track called-{receipt.verdict().name}">
+  <span class="track called-{receipt.current_verdict().name}">
     <Mark class="deadline" time={deadline} scale={around_midnight}/>
     if @first is some(range) {
       <Bar class="first" span={range} scale={around_midnight}/>

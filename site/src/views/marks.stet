@@ -19,10 +19,10 @@ pub view Mark(time: Int, scale: Scale, ...span) {
   <span class="mark" style.left="{scale.percent(time)}%" ...></span>
 }
 
-// Labels the whole seconds, up to `reach` of them either side of zero.
-pub view Axis(scale: Scale, zero: Str, reach: Int) {
+// Labels zero, and the nearest whole seconds on each side of it.
+pub view Axis(scale: Scale, zero: Str, labels_each_side: Int) {
   <div class="axis caption" aria-hidden="true">
-    for second in -reach..=reach {
+    for second in -labels_each_side..=labels_each_side {
       <span class.zero={second == 0} style.left="{scale.percent(second * 1000)}%">
         if second == 0 { {zero} } else { "{format.signed(second)} s" }
       </span>

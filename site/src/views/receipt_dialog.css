@@ -20,4 +20,4 @@ dd { margin: 0; font-size: 1.05rem }
 .contradicted strong, .caution strong { color: var(--doubt) }
 .reason { text-wrap: balance }
 .overshoot { color: var(--doubt) }
-.miscalled { color: var(--wrong) }
+.miscalled { color: var(--miscalled) }

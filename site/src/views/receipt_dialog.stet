@@ -11,11 +11,11 @@ import ./marks { Axis }
 
 pub view ReceiptDialog(receipt: Receipt, on.close) {
   live filing = receipt.filing
-  live possible = receipt.possible()
+  live possible = receipt.current_range()
   live overshoot = @possible.overshoot(@filing.stamp)
 
   <dialog.Dialog aria-label="Receipt" on.close={on.close()}>
-    <div class="stack called-{receipt.verdict().name}">
+    <div class="stack called-{receipt.current_verdict().name}">
       <header>
         <hgroup>
           <h2>{receipt.title}</h2>
@@ -24,11 +24,11 @@ pub view ReceiptDialog(receipt: Receipt, on.close) {
             if not @filing.was_synchronized { " while unsynchronized" }
           </p>
         </hgroup>
-        <strong class="rubber-stamp">{receipt.verdict().label}</strong>
+        <strong class="rubber-stamp">{receipt.current_verdict().label}</strong>
       </header>
       <div>
         <div class="picture"><FilingTrack receipt={receipt}/></div>
-        <Axis scale={around_midnight} zero="00:00" reach={2}/>
+        <Axis scale={around_midnight} zero="00:00" labels_each_side={2}/>
       </div>
       <dl>
         <Time label="Stamped" time={@filing.stamp}/>
@@ -39,8 +39,8 @@ pub view ReceiptDialog(receipt: Receipt, on.close) {
         }
       </dl>
       if receipt.review is some(review) { <Comparison filing={@filing} review={review}/> }
-      if receipt.needs(:once_on_time) {
-        <p class="caution"><strong>"{Caution.once_on_time.label}."</strong></p>
+      if receipt.needs(:on_time_in_review) {
+        <p class="caution"><strong>"{Caution.on_time_in_review.label}."</strong></p>
       }
       <p class="reason">{reason(@possible)}</p>
       if @overshoot != 0 {
@@ -48,7 +48,7 @@ pub view ReceiptDialog(receipt: Receipt, on.close) {
           "The stamp is {format.lead(@overshoot)} the range, and the range decides."
         </p>
       }
-      if receipt.is_wrong() {
+      if receipt.is_miscalled() {
         <p class="miscalled">
           "That verdict is wrong. A false majority of sources had misled the server."
         </p>
@@ -60,7 +60,7 @@ pub view ReceiptDialog(receipt: Receipt, on.close) {
 
 view Comparison(filing: Filing, review: Review) {
   <dl class="comparison">
-    <Finding label="First" possible={filing.possible}/>
+    <Finding label="First" possible={filing.first_range}/>
     <Finding label="Reviewed" possible={review.possible}/>
   </dl>
   if review.is_contradicted {
@@ -68,7 +68,7 @@ view Comparison(filing: Filing, review: Review) {
       <strong>"Contradicted. "</strong>
 
       // Only a range that was stretched can overlap the one that it contradicts.
-      if review.possible.overlaps(filing.possible) {
+      if review.possible.overlaps(filing.first_range) {
         "The server's look back would make this late, but the filer was told that it was on time, so the range stretches over both."
       } else {
         "The server's look back misses the first range, and is believed alone."

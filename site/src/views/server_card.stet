@@ -6,7 +6,7 @@ import ./drift_chart { DriftChart }
 import ./slider { Slider }
 import ./toggle { Toggle }
 
-pub view ServerCard(station: Station, reach: Int) {
+pub view ServerCard(station: Station, chart_half_height: Int) {
   live clock = station.server.clock
   live overshoot = @clock.possible().overshoot(@clock.stamp())
 
@@ -32,7 +32,11 @@ pub view ServerCard(station: Station, reach: Int) {
     <p class="overshoot caption">
       if @overshoot != 0 { "It reads {format.lead(@overshoot)} its range." }
     </p>
-    <DriftChart name={station.office.label} history={station.history} reach={reach}/>
+    <DriftChart
+      name={station.office.label}
+      history={station.history}
+      half_height={chart_half_height}
+    />
     <Controls station={station}/>
   </section>
 }

@@ -47,7 +47,9 @@ pub view Sources() {
       <VoteLane poll={@poll}/>
       <ResultLane station={@station}/>
       <div class="lane">
-        <div class="under-track"><Axis scale={around_truth} zero="True time" reach={1}/></div>
+        <div class="under-track">
+          <Axis scale={around_truth} zero="True time" labels_each_side={1}/>
+        </div>
       </div>
     </div>
     <p id="finding" role="status">{finding(@station)}</p>

@@ -4,7 +4,7 @@ dl { --tone: var(--muted-foreground); display: grid; grid-template-columns: repe
 dl > div { padding-left: 0.6rem; border-left: 2px solid var(--tone) }
 dt { color: var(--muted-foreground); font-size: 0.78rem; font-weight: normal }
 dd { margin: 0; color: var(--tone); font: 1.5rem / 1.1 var(--font-digits) }
-.wrong { --tone: var(--wrong) }
+.miscalled { --tone: var(--miscalled) }
 
 /* The list is as tall as the panel beside it allows. A reversed column stays scrolled to its end. */
 .scroller {

@@ -20,10 +20,14 @@ pub view Verdicts() {
       <div class="called-on_time"><dt>"On time"</dt><dd>"{@tally.on_time}"</dd></div>
       <div class="called-uncertain"><dt>"Uncertain"</dt><dd>"{@tally.uncertain}"</dd></div>
       <div class="called-late"><dt>"Late"</dt><dd>"{@tally.late}"</dd></div>
-      <div class.wrong={@tally.wrong > 0}><dt>"Miscalled"</dt><dd>"{@tally.wrong}"</dd></div>
+      <div class.miscalled={@tally.miscalled > 0}>
+        <dt>"Miscalled"</dt><dd>"{@tally.miscalled}"</dd>
+      </div>
     </dl>
     <div class="scroller"><Filings/></div>
-    <div class="axis-row"><span></span><Axis scale={around_midnight} zero="00:00" reach={2}/></div>
+    <div class="axis-row">
+      <span></span><Axis scale={around_midnight} zero="00:00" labels_each_side={2}/>
+    </div>
     <p class="legend caption">
       "Bar: possible times. Dot: true time."
       if console.receipts.any(receipt => receipt.review is not none) { " Faint: first range." }
@@ -45,16 +49,16 @@ view Filings() {
 }
 
 view FilingRow(receipt: Receipt) {
-  live remark = if receipt.is_wrong() { ", miscalled" } else { "" }
+  live remark = if receipt.is_miscalled() { ", miscalled" } else { "" }
 
   <button
     class="plain filing"
-    class.wrong={receipt.is_wrong()}
-    aria-label="{receipt.title}: {receipt.verdict().label}{@remark}"
+    class.miscalled={receipt.is_miscalled()}
+    aria-label="{receipt.title}: {receipt.current_verdict().label}{@remark}"
     on.click={console.show(:receipt(receipt))}
   >
     <span class="title">
-      if receipt.is_wrong() { "✕ {receipt.title}" } else { {receipt.title} }
+      if receipt.is_miscalled() { "✕ {receipt.title}" } else { {receipt.title} }
     </span>
     <FilingTrack receipt={receipt}/>
   </button>
@@ -69,7 +73,7 @@ view Outcome(tally: Tally) {
       "The night is over, with {summary(tally)}."
       if not console.replay.moves.is_empty() { " Had you done nothing: {summary(@untouched)}." }
     </p>
-    if tally.uncertain > 0 or tally.wrong > 0 {
+    if tally.uncertain > 0 or tally.miscalled > 0 {
       <p id="suggestion" class="muted">
         "Repair any faults, and “Review verdicts” (R) may settle some of them."
       </p>
@@ -78,5 +82,5 @@ view Outcome(tally: Tally) {
 }
 
 fn summary(tally: Tally) -> Text {
-  "{tally.uncertain} too close to call and {tally.wrong} miscalled"
+  "{tally.uncertain} too close to call and {tally.miscalled} miscalled"
 }
