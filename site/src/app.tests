@@ -1,5 +1,5 @@
 import test_tabs { css, open_tab, wait }
-import ./helpers { go_to, open_drill, true_time }
+import ./helpers { go_to, open_at, open_drill, true_time }
 
 with test_tabs
 
@@ -23,8 +23,7 @@ test "each speed moves the night by what it says" {
 }
 
 test "the automatic speed slows to a half around midnight" {
-  tab = open_drill("Calm night")
-  go_to(tab, -1000)
+  tab = open_at("Calm night", -1000)
   tab.click("Play")
   wait(3100ms)
   expect true_time(tab).starts_with("00:00:00.5")
@@ -41,8 +40,7 @@ test "the buttons move through the night, and stop at its start" {
 }
 
 test "the night ends by itself, and can be played again" {
-  tab = open_drill("Calm night")
-  go_to(tab, 19_000)
+  tab = open_at("Calm night", 19_000)
   tab.click("Play")
   wait(2s)
   expect true_time(tab) == "00:00:20.000"
@@ -71,8 +69,7 @@ test "typing in the docket's search files nothing" {
 }
 
 test "the page fits a phone, a tablet and a laptop" {
-  tab = open_drill("Conspiracy")
-  go_to(tab, 20_000)
+  tab = open_at("Conspiracy", 20_000)
   for width in [360, 900, 1280] {
     tab.resize(width, 800)
     expect not tab.overflows_horizontally(css("html"))

@@ -1,11 +1,10 @@
 import test_tabs { css, role, wait }
-import ./helpers { go_to, open_drill, repair }
+import ./helpers { go_to, open_at, open_drill, repair }
 
 with test_tabs
 
 test "the docket lists the newest filing first, and empties on a rewind" {
-  tab = open_drill("Blackout")
-  go_to(tab, -300)
+  tab = open_at("Blackout", -300)
   expect tab.count(css("#docket .stamp")) == 12
   expect tab.texts(css("#docket .stamp"))[0] == "23:59:58.785"
   expect tab.texts(css("#docket .times"))[0] == "23:59:57.459 – 00:00:00.114"
@@ -15,8 +14,7 @@ test "the docket lists the newest filing first, and empties on a rewind" {
 }
 
 test "a search finds the filings that were too close to call" {
-  tab = open_drill("Calm night")
-  go_to(tab, 20_000)
+  tab = open_at("Calm night", 20_000)
   tab.type(css("#docket input[type=search]"), "uncertain")
   wait(1s)
   expect tab.texts(css("#docket td .link")) == ["Voss v. City of Alder", "Hale v. Meridian Bank"]
@@ -25,8 +23,7 @@ test "a search finds the filings that were too close to call" {
 }
 
 test "a search finds the filings that were miscalled, and still counts them as late" {
-  tab = open_drill("Conspiracy")
-  go_to(tab, 20_000)
+  tab = open_at("Conspiracy", 20_000)
   tab.type(css("#docket input[type=search]"), "miscalled")
   wait(1s)
   expect tab.texts(css("#docket td .link"))
@@ -37,8 +34,7 @@ test "a search finds the filings that were miscalled, and still counts them as l
 }
 
 test "a server's stamps rise even while it works off a jump" {
-  tab = open_drill("Runaway clock")
-  go_to(tab, 20_000)
+  tab = open_at("Runaway clock", 20_000)
   tab.type(css("#docket input[type=search]"), "criminal")
   wait(1s)
   stamps = tab.texts(css("#docket .stamp"))
@@ -46,16 +42,14 @@ test "a server's stamps rise even while it works off a jump" {
 }
 
 test "sorting by stamp follows the stamps, and not the true order" {
-  tab = open_drill("Runaway clock")
-  go_to(tab, 0)
+  tab = open_at("Runaway clock", 0)
   expect tab.texts(css("#docket td .link"))[0] == "Hale v. Meridian Bank"
   tab.click(role(:button, "Stamped"))
   expect tab.texts(css("#docket td .link")).last() == "State v. Okafor"
 }
 
 test "the docket marks the verdicts that differ from their first, and filters for them" {
-  tab = open_drill("Conspiracy")
-  go_to(tab, 5000)
+  tab = open_at("Conspiracy", 5000)
   repair(tab)
   tab.click("Review verdicts")
   go_to(tab, 20_000)
@@ -98,8 +92,7 @@ test "the docket says that it scrolls just while some of its rows are out of sig
 }
 
 test "a verdict that's both changed and miscalled doesn't push the docket sideways" {
-  tab = open_drill("Calm night")
-  go_to(tab, 20_000)
+  tab = open_at("Calm night", 20_000)
   for source in ["Public pool", "State network", "National lab"] { tab.click("Lie: {source}") }
   tab.click("Review verdicts")
   expect tab.texts(css("#docket .verdict"))[6] == "Late, changed, miscalled"

@@ -1,5 +1,5 @@
 import test_tabs { BrowserTab, css, role }
-import ./helpers { go_to, open_drill }
+import ./helpers { open_at, open_drill }
 
 with test_tabs
 
@@ -10,8 +10,7 @@ fn is_focus_below(tab: BrowserTab, cover: Str) -> Bool {
 }
 
 test "going back up from the docket doesn't put the focus behind the playback bar" {
-  tab = open_drill("Conspiracy")
-  go_to(tab, 20_000)
+  tab = open_at("Conspiracy", 20_000)
   tab.resize(1280, 600)
   tab.focus("Rows per page")
   while not tab.is_focused("Columns") { tab.press("shift+tab") }
@@ -22,8 +21,7 @@ test "going back up from the docket doesn't put the focus behind the playback ba
 test "no control below the playback bar is covered when it gets the focus" {
   set_time_limit(240s)
   width = each(896, 1280)
-  tab = open_drill("Conspiracy")
-  go_to(tab, 20_000)
+  tab = open_at("Conspiracy", 20_000)
   tab.resize(width, 400)
   tab.focus("23:56:00")
   while not tab.is_focused("File now: Civil") {

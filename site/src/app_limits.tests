@@ -1,14 +1,13 @@
 // Nights that go badly though every rule is kept. README.md lists them as known limits.
 import test_tabs { BrowserTab, css }
-import ./helpers { cautions, download, go_to, open_drill, repair, tally }
+import ./helpers { cautions, download, go_to, open_at, repair, tally }
 
 with test_tabs
 
 // Three sources share a lie from 23:59:50 until this time, when it's ended and reviewed.
 fn review_after_lie(lie: Int, until: Int) -> BrowserTab {
   liars = ["Roof GPS", "National lab", "State network"]
-  tab = open_drill("Calm night")
-  go_to(tab, -10_000)
+  tab = open_at("Calm night", -10_000)
   for source in liars { tab.type("Size of lie: {source}", "{lie}") }
   go_to(tab, until)
   for source in liars { tab.click("Lie: {source}") }
@@ -32,8 +31,7 @@ test "a late filing that was miscalled on time is only made uncertain" {
 }
 
 test "removing dead sources can hand the vote to two liars, with no caution" {
-  tab = open_drill("Calm night")
-  go_to(tab, -10_000)
+  tab = open_at("Calm night", -10_000)
   for source in ["Roof GPS", "National lab"] { tab.click("Lie: {source}") }
   for source in ["State network", "Public pool"] { tab.click("Vanish: {source}") }
   go_to(tab, 20_000)
@@ -45,8 +43,7 @@ test "removing dead sources can hand the vote to two liars, with no caution" {
 }
 
 test "one source is enough to call a filing late, and only the page warns of it" {
-  tab = open_drill("One liar")
-  go_to(tab, -10_000)
+  tab = open_at("One liar", -10_000)
   for source in ["National lab", "State network", "Longwave radio", "Public pool"] {
     tab.click("Remove: {source}")
   }
@@ -61,8 +58,7 @@ test "one source is enough to call a filing late, and only the page warns of it"
 }
 
 test "a press that sets no clock still drops the moves to come" {
-  tab = open_drill("Blackout")
-  go_to(tab, -60_000)
+  tab = open_at("Blackout", -60_000)
   repair(tab)
   tab.click("Back 10 seconds")
   expect tab.count(css("#ahead li")) == 2

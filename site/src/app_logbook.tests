@@ -1,5 +1,5 @@
 import test_tabs { css, wait }
-import ./helpers { go_to, open_drill, tally, true_time }
+import ./helpers { go_to, open_at, open_drill, tally, true_time }
 
 with test_tabs
 
@@ -56,8 +56,7 @@ test "a lie that miscalled filings is still logged once it has been taken back" 
 }
 
 test "a drag is also logged where it stood when a filing came" {
-  tab = open_drill("Calm night")
-  go_to(tab, -100)
+  tab = open_at("Calm night", -100)
   for size in ["50", "100"] { tab.type("Size of lie: Roof GPS", size) }
   go_to(tab, 0)
   for size in ["150", "200"] { tab.type("Size of lie: Roof GPS", size) }
@@ -69,8 +68,7 @@ test "a drag is also logged where it stood when a filing came" {
 }
 
 test "a drill's lie is still logged when it's put right at once" {
-  tab = open_drill("One liar")
-  go_to(tab, -200_000)
+  tab = open_at("One liar", -200_000)
   tab.click("Lie: Roof GPS")
   expect tab.texts(css("#log span"))[..2]
     == ["Roof GPS tells the truth again.", "Roof GPS lies by +1.200 s."]
@@ -114,8 +112,7 @@ test "however the night moves, the focus never slides to another line" {
 }
 
 test "a lie that filings came during is still listed once it's wound back" {
-  tab = open_drill("Calm night")
-  go_to(tab, -10_000)
+  tab = open_at("Calm night", -10_000)
   for source in ["National lab", "State network"] { tab.click("Lie: {source}") }
   for (time, size) in [(-1000, "1200"), (1000, "0")] {
     go_to(tab, time)
@@ -150,8 +147,7 @@ test "a drag that's still to come is listed once, unless a filing comes during i
 }
 
 test "a drag is also listed where it lost the majority, in the log and in the moves to come" {
-  tab = open_drill("Calm night")
-  go_to(tab, -60_000)
+  tab = open_at("Calm night", -60_000)
   for source in ["State network", "Public pool"] { tab.click("Vanish: {source}") }
   go_to(tab, -50_000)
   for size in ["50", "1200", "1300", "1500"] { tab.type("Size of lie: Roof GPS", size) }

@@ -1,13 +1,12 @@
 import test_tabs { BrowserTab, css, role }
-import ./helpers { cautions, download, download_text, go_to, open_drill, repair, tally }
+import ./helpers { cautions, download, download_text, go_to, open_at, open_drill, repair, tally }
 
 with test_tabs
 
 const header = "No.,Filing,Server,Stamped,First earliest,First latest,First verdict,Reviewed earliest,Reviewed latest,Contradicted,Verdict,Cautions"
 
 test "the report has every filing by number, whatever the docket is showing" {
-  tab = open_drill("Conspiracy")
-  go_to(tab, 20_000)
+  tab = open_at("Conspiracy", 20_000)
   tab.click("Unplug: Civil")
   repair(tab)
   tab.click("Review verdicts")
@@ -38,8 +37,7 @@ test "before the first filing, the report is its header alone" {
 }
 
 test "the report's lines end in CR LF, and no cell is quoted or could be taken for a formula" {
-  tab = open_drill("Conspiracy")
-  go_to(tab, 20_000)
+  tab = open_at("Conspiracy", 20_000)
   repair(tab)
   tab.click("File now: Civil")
   tab.click("Review verdicts")
@@ -70,8 +68,7 @@ fn filings_with(tab: BrowserTab, caution: Str) -> List<Int> {
 }
 
 test "the report says which filings were stamped unsynchronized, or skipped by the last review" {
-  tab = open_drill("Conspiracy")
-  go_to(tab, -10_000)
+  tab = open_at("Conspiracy", -10_000)
   tab.click("Unplug: Civil")
   repair(tab)
   go_to(tab, 5000)
@@ -108,8 +105,7 @@ fn receipts_with(tab: BrowserTab, caution: Str) -> List<Int> {
 }
 
 test "the report and the receipts say when a review has taken back an on time" {
-  tab = open_drill("Blackout")
-  go_to(tab, 20_000)
+  tab = open_at("Blackout", 20_000)
   repair(tab)
   tab.press("r")
   for source in ["Roof GPS", "Longwave radio"] { tab.click("Lie: {source}") }
@@ -130,8 +126,7 @@ test "the report and the receipts say when a review has taken back an on time" {
 }
 
 test "an honest review can take back an on time too, until it's wound back" {
-  tab = open_drill("Blackout")
-  go_to(tab, 1000)
+  tab = open_at("Blackout", 1000)
   repair(tab)
   tab.press("r")
   go_to(tab, 20_000)

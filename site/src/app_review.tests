@@ -1,29 +1,16 @@
-import test_tabs { BrowserTab, css }
-import ./helpers { go_to, open_drill, percent_of, repair, tally }
+import test_tabs { css }
+import ./helpers { click_for_notice, go_to, open_at, open_drill, percent_of, repair, tally }
 
 with test_tabs
 
-// Reviews, and returns the logbook's line about it, which a toast has to give too.
-fn review(tab: BrowserTab) -> Text {
-  tab.click("Review verdicts")
-  line = tab.texts(css("#log span"))[0]
-  expect tab.has_text(css(".toasts"), line)
-  line
-}
-
-fn open_at_end(drill: Str) -> BrowserTab {
-  tab = open_drill(drill)
-  go_to(tab, 20_000)
-  tab
-}
-
 test "a review says who was skipped and what differs, and its verdicts stand" {
-  tab = open_at_end("Blackout")
-  expect review(tab)
+  tab = open_at("Blackout", 20_000)
+  expect click_for_notice(tab, "Review verdicts")
     == "Review: no verdict differs from its first. Skipped as unsynchronized: Civil, Criminal, Appeals."
   repair(tab)
   expect tally(tab) == "8 9 2 0" and tab.count("Nakamura v. Fenwick: Uncertain") == 1
-  expect review(tab) == "Review: 6 verdicts differ from their first. No server was skipped."
+  expect click_for_notice(tab, "Review verdicts")
+    == "Review: 6 verdicts differ from their first. No server was skipped."
   expect tally(tab) == "11 3 5 0" and tab.count("Nakamura v. Fenwick: On time") == 1
   expect ["on_time", "uncertain", "late"].map(name => tab.count(css(".filing .called-{name}")))
     == [11, 3, 5]
@@ -34,8 +21,7 @@ test "a review says who was skipped and what differs, and its verdicts stand" {
 }
 
 test "R reviews, and winding back past it leaves it to be played again" {
-  tab = open_drill("Blackout")
-  go_to(tab, 5000)
+  tab = open_at("Blackout", 5000)
   repair(tab)
   tab.press("r")
   logged = "Review: 7 verdicts differ from their first. No server was skipped."
@@ -48,10 +34,10 @@ test "R reviews, and winding back past it leaves it to be played again" {
 }
 
 test "a review clears the miscalls, and the outcome still says what doing nothing would do" {
-  tab = open_at_end("Conspiracy")
+  tab = open_at("Conspiracy", 20_000)
   repair(tab)
   expect tab.count(css(".filing.miscalled")) == 4 and tab.count(css("#docket .miscalled")) == 4
-  _ = review(tab)
+  click_for_notice(tab, "Review verdicts")
   expect tab.count(css(".filing.miscalled")) == 0 and tab.count(css("#docket .miscalled")) == 0
   expect tab.texts(css("#outcome")) == [
     "The night is over, with 2 too close to call and 0 miscalled. Had you done nothing: 1 too close to call and 4 miscalled.",
@@ -77,9 +63,9 @@ test "the night's end suggests a review only while a filing is uncertain or misc
 }
 
 test "a review before the first filing finds no difference" {
-  tab = open_drill("Conspiracy")
-  go_to(tab, -240_000)
-  expect review(tab) == "Review: no verdict differs from its first. No server was skipped."
+  tab = open_at("Conspiracy", -240_000)
+  expect click_for_notice(tab, "Review verdicts")
+    == "Review: no verdict differs from its first. No server was skipped."
 }
 
 test "R does nothing in the docket's search, or while a receipt is open" {
@@ -94,9 +80,9 @@ test "R does nothing in the docket's search, or while a receipt is open" {
 }
 
 test "a reviewed receipt gives both ranges and verdicts, and reasons from the one that stands" {
-  tab = open_at_end("Conspiracy")
+  tab = open_at("Conspiracy", 20_000)
   repair(tab)
-  _ = review(tab)
+  click_for_notice(tab, "Review verdicts")
   tab.click("State v. Okafor: On time")
   expect tab.texts(css("dialog dl > div")) == [
     "Stamped 00:00:00.846",
@@ -121,9 +107,9 @@ test "a reviewed receipt gives both ranges and verdicts, and reasons from the on
 }
 
 test "a receipt says why a misled review left a timely filing uncertain, or miscalled it" {
-  tab = open_at_end("Calm night")
+  tab = open_at("Calm night", 20_000)
   for source in ["Public pool", "State network", "National lab"] { tab.click("Lie: {source}") }
-  _ = review(tab)
+  click_for_notice(tab, "Review verdicts")
   expect tally(tab) == "8 4 7 1"
   tab.click("Reyes v. Bright Dairy: Uncertain")
   expect tab.texts(css("dialog dd"))[4..]
@@ -136,11 +122,10 @@ test "a receipt says why a misled review left a timely filing uncertain, or misc
 }
 
 test "only a reviewed lane shows its first range too" {
-  tab = open_drill("Blackout")
-  go_to(tab, 5000)
+  tab = open_at("Blackout", 5000)
   repair(tab)
   expect tab.count(css(".filing .first")) == 0 and not tab.has_text(css(".legend"), "Faint")
-  _ = review(tab)
+  click_for_notice(tab, "Review verdicts")
   go_to(tab, 20_000)
   expect tab.count(css(".filing .first")) == 18 and tab.has_text(css(".legend"), "Faint")
   expect tab.count(css(".filing:last-child .first")) == 0
@@ -153,11 +138,11 @@ test "only a reviewed lane shows its first range too" {
 }
 
 test "a distant filing has one arrow, which after a review is its first range's arrowhead" {
-  tab = open_at_end("Calm night")
+  tab = open_at("Calm night", 20_000)
   labels = tab.texts(css("#verdicts .far"))
   expect (labels[0], labels[7]) == ("← 228 s to spare", "8 s over →")
   tab.click("Unplug: Appeals")
-  _ = review(tab)
+  click_for_notice(tab, "Review verdicts")
 
   // Appeals was skipped, so its lanes have no arrowhead.
   expect tab.texts(css("#verdicts .runs-before + .far, #verdicts .runs-after + .far")) == [
@@ -170,17 +155,16 @@ test "a distant filing has one arrow, which after a review is its first range's 
 }
 
 test "a distant filing keeps its own arrow if its first range is on the axis" {
-  tab = open_drill("Conspiracy")
-  go_to(tab, -3500)
+  tab = open_at("Conspiracy", -3500)
   tab.click("File now: Civil")
   repair(tab)
-  _ = review(tab)
+  click_for_notice(tab, "Review verdicts")
   expect tab.count(css(".filing:last-child .first:not(.runs-before)")) == 1
   expect tab.texts(css(".filing:last-child .far")) == ["← 3 s to spare"]
 }
 
 test "a reviewed receipt fits a phone" {
-  tab = open_at_end("Blackout")
+  tab = open_at("Blackout", 20_000)
   repair(tab)
   tab.press("r")
   tab.resize(360, 800)

@@ -1,5 +1,5 @@
 import test_tabs { BrowserTab, css, role }
-import ./helpers { go_to, open_drill }
+import ./helpers { go_to, open_at, open_drill }
 
 with test_tabs
 
@@ -13,16 +13,14 @@ fn figure(tab: BrowserTab, office: Str, position: Int) -> Int {
 fn overshoots(tab: BrowserTab) -> List<Text> { tab.texts(css(".servers .overshoot")) }
 
 test "each card shows its own clock as it boots, and which way it's correcting" {
-  tab = open_drill("Calm night")
-  go_to(tab, -240_000)
+  tab = open_at("Calm night", -240_000)
   expect tab.texts(css(".reading")) == ["23:56:00.700", "23:55:59.200", "23:56:00.300"]
   expect tab.texts(css("#server-civil dd"))[1..] == ["+0.700 s", "5.0% slow"]
   expect tab.texts(css("#server-criminal dd"))[1..] == ["−0.800 s", "5.0% fast"]
 }
 
 test "in a blackout the servers are marked unsynchronized, and their uncertainty grows" {
-  tab = open_drill("Blackout")
-  go_to(tab, -212_100)
+  tab = open_at("Blackout", -212_100)
   expect tab.texts(css(".servers .status")) == List.filled(3, "Synchronized")
   go_to(tab, -212_000)
   expect tab.texts(css(".servers .status")) == List.filled(3, "Unsynchronized")
@@ -77,8 +75,7 @@ test "an unplugged server hears nothing, and drifts at the rate that's set" {
 }
 
 test "a card says how far its reading is outside its range, and nothing while it's inside" {
-  tab = open_drill("Calm night")
-  go_to(tab, -240_000)
+  tab = open_at("Calm night", -240_000)
   expect overshoots(tab)[1] == "It reads 0.600 s behind its range."
   go_to(tab, -30_000)
   expect overshoots(tab) == ["", "", ""]
@@ -88,8 +85,7 @@ test "a card says how far its reading is outside its range, and nothing while it
 }
 
 test "a server that's put right reads ahead of its range until it has slowed to it" {
-  tab = open_drill("Conspiracy")
-  go_to(tab, -30_000)
+  tab = open_at("Conspiracy", -30_000)
   tab.click("Remove: Public pool")
   go_to(tab, -20_000)
   expect overshoots(tab)[0] == ""

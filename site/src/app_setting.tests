@@ -1,21 +1,7 @@
 import test_tabs { BrowserTab, css }
-import ./helpers { go_to, open_drill, repair, tally }
+import ./helpers { click_for_notice, go_to, open_at, open_drill, repair, tally }
 
 with test_tabs
-
-// Sets a clock, and returns the logbook's line about it, which a toast has to give too.
-fn set_clock(tab: BrowserTab, office: Str) -> Text {
-  tab.click("Set clock: {office}")
-  line = tab.texts(css("#log span"))[0]
-  expect tab.has_text(css(".toasts"), line)
-  line
-}
-
-fn open_at(drill: Str, time: Int) -> BrowserTab {
-  tab = open_drill(drill)
-  go_to(tab, time)
-  tab
-}
 
 fn readings(tab: BrowserTab) -> List<Text> { tab.texts(css(".reading")) }
 
@@ -25,7 +11,8 @@ test "a clock that's set has nothing left to correct, and the others read as the
   tab = open_at("Calm night", -240_000)
   expect readings(tab)[1] == "23:55:59.200" and tab.has_text(css("#server-criminal"), "behind")
   for moved in ["+0.804 s", "0.000 s"] {
-    expect set_clock(tab, "Criminal") == "Criminal's clock was set. Its reading moved by {moved}."
+    expect click_for_notice(tab, "Set clock: Criminal")
+      == "Criminal's clock was set. Its reading moved by {moved}."
     expect readings(tab) == ["23:56:00.700", "23:56:00.004", "23:56:00.300"]
     expect correction(tab, "criminal") == "none" and correction(tab, "civil") == "5.0% slow"
     expect tab.texts(css("#server-criminal .overshoot")) == [""]
@@ -35,7 +22,7 @@ test "a clock that's set has nothing left to correct, and the others read as the
 test "a runaway clock that's set stamps a timely filing before midnight, and does so in a replay" {
   tab = open_at("Runaway clock", -5000)
   expect readings(tab)[1] == "23:59:55.783"
-  logged = set_clock(tab, "Criminal")
+  logged = click_for_notice(tab, "Set clock: Criminal")
   expect logged == "Criminal's clock was set. Its reading moved by −0.785 s."
   expect readings(tab)[1] == "23:59:54.998"
   for _ in 0..2 {
@@ -55,18 +42,21 @@ test "a runaway clock that's set stamps a timely filing before midnight, and doe
 
 test "the page says that a server has no majority, and sets its clock once it's repaired" {
   tab = open_at("Blackout", -60_000)
-  expect set_clock(tab, "Criminal") == "Criminal's clock wasn't set, because it has no majority."
+  expect click_for_notice(tab, "Set clock: Criminal")
+    == "Criminal's clock wasn't set, because it has no majority."
   expect readings(tab)[1] == "23:58:59.404"
   repair(tab)
   expect readings(tab)[1] == "23:58:59.404"
-  expect set_clock(tab, "Criminal") == "Criminal's clock was set. Its reading moved by +0.599 s."
+  expect click_for_notice(tab, "Set clock: Criminal")
+    == "Criminal's clock was set. Its reading moved by +0.599 s."
   expect readings(tab)[1] == "23:59:00.003"
 }
 
 test "a misled server's card shows how wrong it was set" {
   tab = open_at("Conspiracy", -188_000)
   expect readings(tab)[0] == "23:56:52.135"
-  expect set_clock(tab, "Civil") == "Civil's clock was set. Its reading moved by +1.096 s."
+  expect click_for_notice(tab, "Set clock: Civil")
+    == "Civil's clock was set. Its reading moved by +1.096 s."
   expect readings(tab)[0] == "23:56:53.231" and tab.texts(css("#server-civil dd"))[1] == "+1.231 s"
 }
 
@@ -74,7 +64,8 @@ test "setting every clock changes no stamp, and nothing that a review finds" {
   tab = open_at("Blackout", 15_000)
   repair(tab)
   for office in ["Civil", "Criminal", "Appeals"] {
-    expect set_clock(tab, office).starts_with("{office}'s clock was set. Its reading moved by")
+    expect click_for_notice(tab, "Set clock: {office}")
+      .starts_with("{office}'s clock was set. Its reading moved by")
   }
 
   go_to(tab, 20_000)
@@ -89,7 +80,7 @@ test "a clock that stops at its last stamp says so, and stamps the next filing n
   tab = open_at("Runaway clock", -5000)
   tab.click("File now: Criminal")
   go_to(tab, -4500)
-  expect set_clock(tab, "Criminal")
+  expect click_for_notice(tab, "Set clock: Criminal")
     == "Criminal's clock was set only as far as its last stamp, since stamps never run backward. It moved by −0.473 s, and will lose the other 0.285 s gently."
   expect readings(tab)[1] == "23:59:55.783" and correction(tab, "criminal") == "5.0% slow"
   tab.click("File now: Criminal")

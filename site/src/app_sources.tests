@@ -1,5 +1,5 @@
 import test_tabs { BrowserTab, css, role }
-import ./helpers { go_to, open_drill, percent_of }
+import ./helpers { go_to, open_at, open_drill, percent_of }
 
 with test_tabs
 
@@ -50,8 +50,7 @@ test "the result and the votes are drawn from the bars above them" {
 }
 
 test "a split vote outlines the range that the poll left, with nothing to steer for" {
-  tab = open_drill("Conspiracy")
-  go_to(tab, -30_000)
+  tab = open_at("Conspiracy", -30_000)
   expect tab.count(css("#result .best")) == 1
   tab.click("Remove: Public pool")
   expect ends_of(tab, "#result .possible") == (-208.0, 1351.0)
@@ -80,15 +79,13 @@ test "a small lie passes for agreement, and the page says so" {
 }
 
 test "an honest source that a small lie edges out of the best range is only unconfirmed" {
-  tab = open_drill("Calm night")
-  go_to(tab, -30_000)
+  tab = open_at("Calm night", -30_000)
   tab.type("Size of lie: National lab", "-300")
   expect standings(tab) == "Unconfirmed, Agrees, Agrees, Agrees, Agrees"
 }
 
 test "two liars who win a tie get no honest source rejected" {
-  tab = open_drill("Calm night")
-  go_to(tab, -30_000)
+  tab = open_at("Calm night", -30_000)
   tab.type("Size of lie: State network", "-450")
   tab.type("Size of lie: Longwave radio", "-450")
   expect standings(tab) == "Unconfirmed, Unconfirmed, Agrees, Agrees, Agrees"

@@ -1,11 +1,10 @@
 import test_tabs { css, wait }
-import ./helpers { go_to, open_drill, percent_of, tally, true_time }
+import ./helpers { go_to, open_at, open_drill, percent_of, tally, true_time }
 
 with test_tabs
 
 test "filings are counted as they arrive" {
-  tab = open_drill("Calm night")
-  go_to(tab, -240_000)
+  tab = open_at("Calm night", -240_000)
   expect tally(tab) == "0 0 0 0"
   tab.click("Skip to the rush")
   expect tally(tab) == "6 0 0 0" and tab.count(css("#outcome")) == 0
@@ -17,8 +16,7 @@ test "filings are counted as they arrive" {
 }
 
 test "a conspiracy miscalls four filings, until it's wound back and broken up" {
-  tab = open_drill("Conspiracy")
-  go_to(tab, 20_000)
+  tab = open_at("Conspiracy", 20_000)
   expect tally(tab) == "8 1 10 4"
   tab.click("State v. Okafor: Late, miscalled")
   expect tab.has_text(css("dialog"), "That verdict is wrong.")
@@ -38,8 +36,7 @@ test "a conspiracy miscalls four filings, until it's wound back and broken up" {
 }
 
 test "a repair in the middle of the rush mends the verdicts after it, and revises none" {
-  tab = open_drill("Conspiracy")
-  go_to(tab, -500)
+  tab = open_at("Conspiracy", -500)
   expect tally(tab) == "8 1 2 2"
   tab.click("Remove: Public pool")
   tab.click("Remove: National lab")
@@ -50,8 +47,7 @@ test "a repair in the middle of the rush mends the verdicts after it, and revise
 }
 
 test "removing one of three liars leaves the last second's filings uncertain" {
-  tab = open_drill("Conspiracy")
-  go_to(tab, -30_000)
+  tab = open_at("Conspiracy", -30_000)
   expect tab.texts(css("#server-civil dd"))[0] == "±0.161 s"
   tab.click("Remove: Public pool")
   expect tab.texts(css("#server-civil .status")) == ["Unsynchronized"]
@@ -64,8 +60,7 @@ test "removing one of three liars leaves the last second's filings uncertain" {
 }
 
 test "removing a second liar later sets the widened range afresh" {
-  tab = open_drill("Conspiracy")
-  go_to(tab, -30_000)
+  tab = open_at("Conspiracy", -30_000)
   tab.click("Remove: Public pool")
   go_to(tab, -20_000)
   tab.click("Remove: State network")
@@ -76,8 +71,7 @@ test "removing a second liar later sets the widened range afresh" {
 }
 
 test "a misled server that's unplugged doesn't hear the vote split, and still miscalls" {
-  tab = open_drill("Conspiracy")
-  go_to(tab, -31_000)
+  tab = open_at("Conspiracy", -31_000)
   tab.click("Unplug: Civil")
   go_to(tab, -30_000)
   tab.click("Remove: Public pool")
@@ -88,15 +82,13 @@ test "a misled server that's unplugged doesn't hear the vote split, and still mi
 }
 
 test "the two sources that are left in a blackout widen a range across midnight" {
-  tab = open_drill("Blackout")
-  go_to(tab, 20_000)
+  tab = open_at("Blackout", 20_000)
   tab.click("Iyer v. Stonebridge: Uncertain")
   expect tab.texts(css("dialog dd"))[2..] == ["23:59:59.991", "00:00:02.706"]
 }
 
 test "a receipt gives a filing's times, and draws them" {
-  tab = open_drill("Blackout")
-  go_to(tab, 0)
+  tab = open_at("Blackout", 0)
   tab.click("State v. Okafor: Uncertain")
 
   // The radio last widened Criminal's range to -296 ms 207.62 s earlier, and to +298 ms 199.62 s
@@ -111,8 +103,7 @@ test "a receipt gives a filing's times, and draws them" {
 }
 
 test "a stamp after midnight doesn't make a filing late, and its receipt says why" {
-  tab = open_drill("Runaway clock")
-  go_to(tab, 0)
+  tab = open_at("Runaway clock", 0)
   tab.click("State v. Okafor: On time")
   expect tab.texts(css("dialog dd"))
     == ["00:00:00.155", "23:59:59.620", "23:59:59.395", "23:59:59.852"]
@@ -124,8 +115,7 @@ test "a stamp after midnight doesn't make a filing late, and its receipt says wh
 }
 
 test "a receipt still says that its stamp was behind the range, once the clock has caught up" {
-  tab = open_drill("Calm night")
-  go_to(tab, -240_000)
+  tab = open_at("Calm night", -240_000)
   tab.click("File now: Criminal")
   go_to(tab, -30_000)
   tab.click("Your filing: On time")
@@ -135,8 +125,7 @@ test "a receipt still says that its stamp was behind the range, once the clock h
 
 test "your own filing gets the stamp that its server shows" {
   (time, verdict) = each((-1000, "On time"), (0, "Uncertain"), (1000, "Late"))
-  tab = open_drill("Calm night")
-  go_to(tab, time)
+  tab = open_at("Calm night", time)
   tab.click("File now: Appeals")
   expect tab.is_visible("Appeals stamped it {tab.texts(css(".reading"))[2]}. {verdict}.")
   tab.click("File now: Appeals")
@@ -156,16 +145,14 @@ test "the night waits while a receipt is open" {
 }
 
 test "each lane has its verdict's color, and a distant filing gives its least lateness" {
-  tab = open_drill("Blackout")
-  go_to(tab, 20_000)
+  tab = open_at("Blackout", 20_000)
   expect ["on_time", "uncertain", "late"].map(name => tab.count(css(".filing .called-{name}")))
     == [8, 9, 2]
   expect tab.texts(css("#verdicts .after")) == ["7 s over →"]
 }
 
 test "a filing's range shows that it runs off the axis, in its lane and on its receipt" {
-  tab = open_drill("Blackout")
-  go_to(tab, 20_000)
+  tab = open_at("Blackout", 20_000)
   expect tab.texts(css(".filing:has(.runs-before) .title")) == ["Quill Press v. Ames"]
   expect tab.texts(css(".filing:has(.runs-after) .title"))
     == ["Iyer v. Stonebridge", "In re Juniper Trust"]

@@ -9,6 +9,13 @@ pub fn open_drill(name: Str) -> BrowserTab {
   tab
 }
 
+// The same, at another time.
+pub fn open_at(drill: Str, time: Int) -> BrowserTab {
+  tab = open_drill(drill)
+  go_to(tab, time)
+  tab
+}
+
 // The time is in milliseconds from midnight.
 pub fn go_to(tab: BrowserTab, time: Int) { tab.type("Time of night", "{time}") }
 
@@ -24,7 +31,15 @@ pub fn percent_of(tab: BrowserTab, selector: Str, property: Str) -> F64 {
 // On time, uncertain, late and miscalled.
 pub fn tally(tab: BrowserTab) -> Text { tab.texts(css("#verdicts dd")).join(" ") }
 
-// Mends Blackout or Conspiracy.
+// Presses a button, and returns the logbook's line about it, which a notice has to give too.
+pub fn click_for_notice(tab: BrowserTab, button: Str) -> ignorable Text {
+  tab.click(button)
+  line = tab.texts(css("#log span"))[0]
+  expect tab.has_text(css(".toasts"), line)
+  line
+}
+
+// Mends Slow network, Blackout or Conspiracy.
 pub fn repair(tab: BrowserTab) {
   tab.click("Remove: Public pool")
   tab.click("Remove: State network")

@@ -1,15 +1,15 @@
-import ./receipt { Tally, receipts_of, tally_of }
+import ./helpers { make_moves, repair, tally }
+import ./receipt { Tally }
 import ./source { Source }
 
 // Twelve filings come well before midnight, two within 70 ms of it, and five well after.
 const best_tally = Tally { on_time: 12, uncertain: 2, late: 5, miscalled: 0 }
-const two_removals: List<Action> = [:set_removed(:pool, true), :set_removed(:state, true)]
 
 fn outcome(drill: Drill, moves: [Action]) -> Tally {
   var replay = Replay(drill, -30_000)
-  for move in moves { replay.act(move) }
+  make_moves(edit replay, moves)
   replay.seek(night_end)
-  tally_of(receipts_of(replay.night))
+  tally(replay)
 }
 
 test "one liar or a runaway clock changes no verdict" {
@@ -47,8 +47,7 @@ test "one liar miscalls nobody, even when only one other source is left" {
 }
 
 test "removing two of the three bad sources mends each of those nights" {
-  expect outcome(each(Drill.slow_network, Drill.blackout, Drill.conspiracy), two_removals)
-    == best_tally
+  expect outcome(each(Drill.slow_network, Drill.blackout, Drill.conspiracy), repair) == best_tally
 }
 
 test "a move after a rewind drops the later ones" {

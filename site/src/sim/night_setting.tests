@@ -1,12 +1,14 @@
+// Setting a clock, over whole nights.
 import ../rules/server { Filing }
 import ../rules/span { Span }
 import ./action { Action }
 import ./drill { Drill }
+import ./helpers { make_moves, receipt_for, repair, tally }
 import ./night { Night, night_end, night_start }
-import ./receipt { Receipt, Tally, receipts_of, tally_of }
+import ./receipt { Receipt, Tally, receipts_of }
 import ./replay { Replay }
-
-const repair: List<Action> = [:set_removed(:pool, true), :set_removed(:state, true)]
+import ./setting_summary { SettingSummary }
+import ./station { Office }
 
 // Sets a clock, and returns the summary.
 fn set_clock(edit replay: Replay, office: Office) -> SettingSummary {
@@ -18,10 +20,6 @@ fn set_clock(edit replay: Replay, office: Office) -> SettingSummary {
 
 fn readings(night: Night) -> List<Int> {
   night.stations.map(station => station.server.clock.stamp())
-}
-
-fn receipt_for(replay: Replay, title: Str) -> Receipt {
-  receipts_of(replay.night).first_where(it => it.title == title) else panic("it wasn't filed")
 }
 
 test "setting one clock moves no other, and setting it again moves nothing" {
@@ -39,8 +37,7 @@ test "a runaway clock is set back, and the setting is wound back and replayed" {
   expect set_clock(edit replay, :criminal) == :set(-785) and readings(replay.night)[1] == -5002
   for _ in 0..2 {
     replay.seek(night_end)
-    expect tally_of(receipts_of(replay.night))
-      == Tally { on_time: 12, uncertain: 2, late: 5, miscalled: 0 }
+    expect tally(replay) == Tally { on_time: 12, uncertain: 2, late: 5, miscalled: 0 }
     filing = receipt_for(replay, "State v. Okafor").filing
     expect (filing.stamp, filing.first_range) == (-383, Span(-605, -148))
     replay.seek(-6000)
@@ -51,7 +48,7 @@ test "a runaway clock is set back, and the setting is wound back and replayed" {
 test "a clock isn't set in a blackout, until it's repaired" {
   var replay = Replay(:blackout, -60_000)
   expect set_clock(edit replay, :criminal) == :no_majority and readings(replay.night)[1] == -60_596
-  for move in repair { replay.act(move) }
+  make_moves(edit replay, repair)
   expect readings(replay.night)[1] == -60_596
   expect set_clock(edit replay, :criminal) == :set(599) and readings(replay.night)[1] == -59_997
 }
@@ -65,12 +62,11 @@ test "a misled server is set wrong" {
 
 test "a review finds just what it would if no clock had been set" {
   var replay = Replay(:blackout, 15_000)
-  for move in repair { replay.act(move) }
+  make_moves(edit replay, repair)
   for office in Office.all { expect set_clock(edit replay, office) is :set(_) }
   replay.seek(night_end)
   replay.act(:review)
-  expect tally_of(receipts_of(replay.night))
-    == Tally { on_time: 11, uncertain: 3, late: 5, miscalled: 0 }
+  expect tally(replay) == Tally { on_time: 11, uncertain: 3, late: 5, miscalled: 0 }
   receipt = receipt_for(replay, "Nakamura v. Fenwick")
   expect (receipt.filing.stamp, receipt.current_range()) == (-501, Span(-1622, -929))
 }

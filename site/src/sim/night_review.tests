@@ -1,30 +1,21 @@
+// Reviews, over whole nights.
 import ../rules/review { Review }
 import ../rules/review_record { ReviewRecord }
 import ../rules/span { Span }
 import ./action { Action }
 import ./drill { Drill }
+import ./helpers { make_moves, receipt_for, repair, tally }
 import ./night { night_end }
-import ./receipt { Tally, receipts_of, tally_of }
+import ./receipt { Tally, receipts_of }
 import ./replay { Replay }
-
-const repair: List<Action> = [:set_removed(:pool, true), :set_removed(:state, true)]
+import ./review_summary { ReviewSummary }
+import ./station { Office, Station }
 
 // Makes these moves and then reviews, and returns the summary.
 fn review_after(edit replay: Replay, moves: [Action]) -> ReviewSummary {
-  for move in moves { replay.act(move) }
+  make_moves(edit replay, moves)
   :reviewed(summary) = replay.act(:review) else panic("a review has a summary")
   summary
-}
-
-fn tally(replay: Replay) -> (Int, Int, Int, Int) {
-  Tally { on_time, uncertain, late, miscalled } = tally_of(receipts_of(replay.night))
-  (on_time, uncertain, late, miscalled)
-}
-
-fn review_for(replay: Replay, title: Str) -> Review? {
-  receipt =
-    receipts_of(replay.night).first_where(it => it.title == title) else panic("it wasn't filed")
-  receipt.review
 }
 
 fn count_contradicted(replay: Replay) -> Int {
@@ -35,29 +26,31 @@ test "a blackout's review skips every server, until it's repaired" {
   var replay = Replay(:blackout, night_end)
   expect review_after(edit replay, []) == ReviewSummary { skipped: Office.all, changed: 0 }
   for move in repair {
-    expect tally(replay) == (8, 9, 2, 0)
+    expect tally(replay) == Tally { on_time: 8, uncertain: 9, late: 2, miscalled: 0 }
     replay.act(move)
   }
 
-  expect tally(replay) == (8, 9, 2, 0)
+  expect tally(replay) == Tally { on_time: 8, uncertain: 9, late: 2, miscalled: 0 }
   expect review_after(edit replay, []) == ReviewSummary { skipped: [], changed: 6 }
-  expect tally(replay) == (11, 3, 5, 0) and count_contradicted(replay) == 0
-  expect review_for(replay, "Nakamura v. Fenwick")?.possible == Span(-1622, -929)
-  expect review_for(replay, "State v. Okafor")?.possible == Span(-682, 2)
+  expect tally(replay) == Tally { on_time: 11, uncertain: 3, late: 5, miscalled: 0 }
+  expect count_contradicted(replay) == 0
+  expect receipt_for(replay, "Nakamura v. Fenwick").review?.possible == Span(-1622, -929)
+  expect receipt_for(replay, "State v. Okafor").review?.possible == Span(-682, 2)
 }
 
 test "a prompt review settles more, is wound back and replayed, and gives way to the next" {
   var replay = Replay(:blackout, 5000)
   expect review_after(edit replay, repair).changed == 7
   replay.seek(night_end)
-  expect tally(replay) == (12, 2, 5, 0)
-  expect review_for(replay, "State v. Okafor")?.possible == Span(-696, -161)
-  expect review_for(replay, "Tardy v. Swift Freight") is none
+  expect tally(replay) == Tally { on_time: 12, uncertain: 2, late: 5, miscalled: 0 }
+  expect receipt_for(replay, "State v. Okafor").review?.possible == Span(-696, -161)
+  expect receipt_for(replay, "Tardy v. Swift Freight").review is none
   replay.seek(4000)
-  expect tally(replay) == (8, 9, 1, 0)
+  expect tally(replay) == Tally { on_time: 8, uncertain: 9, late: 1, miscalled: 0 }
   replay.seek(night_end)
-  expect tally(replay) == (12, 2, 5, 0)
-  expect review_after(edit replay, []).changed == 6 and tally(replay) == (11, 3, 5, 0)
+  expect tally(replay) == Tally { on_time: 12, uncertain: 2, late: 5, miscalled: 0 }
+  expect review_after(edit replay, []).changed == 6
+  expect tally(replay) == Tally { on_time: 11, uncertain: 3, late: 5, miscalled: 0 }
 }
 
 test "a jump doesn't move a look back, but a change of drift does" {
@@ -66,44 +59,45 @@ test "a jump doesn't move a look back, but a change of drift does" {
     ([:jump(:civil), :set_drift(:civil, -4)], Span(-1495, -804)),
   )
   var replay = Replay(:blackout, 2000)
-  for move in moves { replay.act(move) }
+  make_moves(edit replay, moves)
   replay.seek(night_end)
   _ = review_after(edit replay, repair)
-  expect review_for(replay, "Nakamura v. Fenwick")?.possible == range
+  expect receipt_for(replay, "Nakamura v. Fenwick").review?.possible == range
 }
 
 test "a review undoes a conspiracy's miscalls, but doesn't notice an old false range" {
   var replay = Replay(:conspiracy, night_end)
   expect review_after(edit replay, repair) == ReviewSummary { skipped: [], changed: 6 }
-  expect tally(replay) == (12, 2, 5, 0)
-  expect review_for(replay, "State v. Okafor")
+  expect tally(replay) == Tally { on_time: 12, uncertain: 2, late: 5, miscalled: 0 }
+  expect receipt_for(replay, "State v. Okafor").review
     == Review { possible: Span(-486, -42), is_contradicted: true }
-  expect review_for(replay, "State v. Dunmore")
+  expect receipt_for(replay, "State v. Dunmore").review
     == Review { possible: Span(-185_671, -185_395), is_contradicted: false }
   expect review_after(edit replay, [:set_unplugged(:civil, true)])
     == ReviewSummary { skipped: [:civil], changed: 6 }
-  expect tally(replay) == (12, 2, 5, 0)
+  expect tally(replay) == Tally { on_time: 12, uncertain: 2, late: 5, miscalled: 0 }
 }
 
 test "a server that's skipped keeps its miscalls" {
   var replay = Replay(:conspiracy, night_end)
   replay.act(:set_unplugged(:civil, true))
   expect review_after(edit replay, repair) == ReviewSummary { skipped: [:civil], changed: 3 }
-  expect tally(replay) == (10, 2, 7, 2)
+  expect tally(replay) == Tally { on_time: 10, uncertain: 2, late: 7, miscalled: 2 }
 }
 
 test "a misled review makes nobody late who was on time, and the next puts it right" {
   lies: List<Action> = [:set_lie(:pool, 1200), :set_lie(:state, 1200), :set_lie(:lab, 1200)]
   var replay = Replay(:calm, night_end)
   _ = review_after(edit replay, lies)
-  expect tally(replay) == (8, 4, 7, 1)
-  expect review_for(replay, "Reyes v. Bright Dairy")
+  expect tally(replay) == Tally { on_time: 8, uncertain: 4, late: 7, miscalled: 1 }
+  expect receipt_for(replay, "Reyes v. Bright Dairy").review
     == Review { possible: Span(-749, 839), is_contradicted: true }
   expect receipts_of(replay.night).filter(it => it.is_miscalled()).map(it => it.title)
     == ["Hale v. Meridian Bank"]
   expect review_after(edit replay, [:set_lie(:pool, 0), :set_lie(:state, 0), :set_lie(:lab, 0)])
     == ReviewSummary { skipped: [], changed: 0 }
-  expect tally(replay) == (12, 2, 5, 0) and count_contradicted(replay) == 0
+  expect tally(replay) == Tally { on_time: 12, uncertain: 2, late: 5, miscalled: 0 }
+  expect count_contradicted(replay) == 0
 }
 
 type Steps = List<(u16, Action)> where it.size <= 8
