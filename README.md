@@ -1,233 +1,301 @@
 # Which Clock Is Right
 
-Three court servers stamp filings that are due at midnight. Their clocks drift, and their five time
-sources lag, vanish and lie. You're the technician, and the only one who can see the true time.
+Three court servers stamp filings that are due at midnight. Their clocks drift, and the five sources
+that they ask for the time can lag, vanish or lie. This page simulates such a night, and shows which
+filings were surely on time, which were surely late and which were too close to call. You're the
+technician, who can break things and repair them, and you're the only one who sees the true time.
 
-It's a simulation that runs in the browser, with no server. It's written in Stet, whose pages are
-experimental, and has only been tried in Chromium.
+It runs in the browser, with no server, and is written in Stet. Run these in the project's folder:
 
-    stet run --watch    # serves the page, and prints its address
-    stet test --scripts # the script looks at forced colors, in Chromium
-    stet prove
+    stet run --watch      # Serves the page, and prints its address.
+    stet test --scripts   # Runs the tests, some of which need Chromium.
+    stet prove            # Proves the rules that are marked as proved below.
 
-## Using it
+## An example
 
-- **Pick a drill.** Each is the same 19 filings with different faults. The night plays by itself,
-  and slows down around midnight.
-- **Break things.** Make a source lag, vanish or lie, or drag its bar to size the lie. Unplug a
-  server, throw its clock ahead or change its drift.
-- **Remove sources** that are dead or false, and watch the vote change.
-- **Set a clock** at once, if you can't wait for it to correct itself.
-- **Read the verdicts.** Choose a filing to see why it was called on time, uncertain or late.
-  "File now" adds one of your own.
-- **Review the verdicts** after a repair, and download the clerk's report.
-- **Wind the night back** and try something else. "How it works" explains the rest, and lists the keys.
+A server never knows the time exactly. It keeps a *range* of times that it could be, and gives each
+filing both a *stamp*, which is what its clock read, and that range. The range decides the filing's
+*verdict*. A filing is *miscalled* if it came in time and is called late, or the other way around.
 
-A touch that scrolls the page does nothing else, wherever it starts. So a slider waits until the
-finger has gone sideways, or has lifted without scrolling. In forced colors (high contrast), light or
-dark, every mark in the diagrams still shows, and the playback bar is opaque.
+1. **Pick a night.** The tabs at the top are *drills*, which have the same 19 filings and different
+   faults. Choose "Conspiracy", in which three of the five sources say that it's 1.2 s later than it
+   is. Press "Go to 23:59:50", and let the night play until it ends at 00:00:20.
+2. **See the harm.** Verdicts counts 8 on time, 1 uncertain and 10 late, and 4 of them miscalled.
+   Choose "State v. Okafor" there to open its *receipt*. It truly arrived at 23:59:59.620, but its
+   server believed the liars, and gave it the range from 00:00:00.685 to 00:00:01.022. Close it.
+3. **Repair the night.** Under Time sources, press "Remove" on Public pool and on State network. The
+   two honest sources now outvote the last liar, and the panel says "2 of 3 sources agree, and Civil
+   is steering for that range." No verdict has changed yet.
+4. **Review it.** Press "Review verdicts", and each server works out again when its filings came. A
+   notice says "Review: 6 verdicts differ from their first. No server was skipped." There are now 12
+   on time, 2 uncertain and 5 late, and none is miscalled.
+5. **Read the report.** Press "Download report" in the Docket. Here are its header and Okafor's row:
 
-## Setting a clock
+       No.,Filing,Server,Stamped,First earliest,First latest,First verdict,Reviewed earliest,Reviewed latest,Contradicted,Verdict,Cautions
+       12,State v. Okafor,Criminal,00:00:00.846,00:00:00.685,00:00:01.022,Late,23:59:59.514,23:59:59.958,Yes,On time,
 
-"Set clock" on a server's card is a repair like the others: it's logged and replayed, winding back
-past it undoes it, and every server polls at once. Nothing else sets a clock.
+   The filing was first called late. The review contradicted that with a range that ends before
+   midnight, so the verdict is now "On time", and the clerk has no cautions to heed.
 
-- If that poll leaves the server synchronized, its reading goes straight to the middle of the solid
-  range under Result, and its Correction is "none". It goes by its sources and never by the true
-  time, so a misled server is set wrong.
-- But stamps never run backward, so it never goes back past its last filing's stamp. It stops there,
-  says so, and corrects the rest gently. Once the time that it's steering for has reached that stamp,
-  another press sets it all the way.
-- With no majority, the clock isn't set, and it finishes any correction that it had.
-
-A notice and the logbook say how far the reading moved, in the whole milliseconds that the card
-shows, or that there was no majority. No other clock moves, no filing changes, and every range and
-verdict is what a plain poll would have left.
-
-## Reviews and the report
-
-A repaired server knows the time again, and how long ago each filing came, so it can review its
-verdicts. "Review verdicts" (R) works at any time, and the night's end suggests it while filings are
-uncertain or miscalled. It's a move like the others, but it doesn't poll. Each synchronized server
-reviews all its filings so far. An unsynchronized one is skipped, and its filings stay as they stood.
-
-A server *looks back* by carrying its present range back to the filing. For each second that its
-crystal has counted since, the earliest end goes back 1.005 s and the latest 0.995 s, and then it
-rounds outward to milliseconds. Corrections, Jumps and settings don't count, and it never uses the
-true time.
-
-- If the look back overlaps or touches the filing's first range, the reviewed range is their overlap.
-- If not, the filing is "Contradicted", and the look back is believed alone.
-- But where that would make late a filing that was first called on time, the reviewed range
-  stretches over both, so it's contradicted and uncertain.
-
-The usual rule gives the reviewed range its verdict, and those two then stand everywhere on the page.
-Each review starts afresh from the first range and replaces the last, so a bad one can be put right.
-
-Reviews have limits:
-
-- **A misled server reviews wrongly,** and can miscall a filing that wasn't miscalled at first.
-- **A false first range that overlaps the look back goes unnoticed.** The look back widens by 10 ms
-  for each second, so a prompt review settles more, and notices more.
-
-"Download report" saves a CSV file for the clerk, with a row for every filing so far, by number,
-whatever the docket is showing. It leaves out the true times and who was miscalled. Its last column,
-"Cautions", has each of these that's true of the filing, in this order and joined by "; ".
-
-- **"Stamped while unsynchronized":** its server had no majority when it came, as its receipt says.
-- **"Skipped by the last review":** it had come before the latest review, and that review skipped
-  its server, even if an earlier one didn't.
-- **"On time in an earlier review":** some review called it on time, and the verdict that stands
-  isn't on time. A server can't know which review was right, so that verdict is kept. The receipt
-  gives this caution too.
-
-Winding back past a review undoes its part in them.
+To break a night yourself, start from "Calm night". You can make a source lag, vanish or lie, and
+drag its handle to size the lie. On a server's card you can unplug it, make its clock jump a second
+ahead, change its drift, set its clock or add a filing of your own. Each of these is a *move*, as
+are removing a source and reviewing. You can wind the night back with the timeline and try something
+else, and the Logbook lists what has happened. "How it works" explains the diagrams and lists the
+keys.
 
 ## The rules
 
-A filing is *miscalled* if it came in time and is called late, or came late and is called on time. A
-server is *misled* from when it believes a majority that rules out the true time, until a later poll
-puts it right.
+A rule under **Proved** holds for every input. One under **Tested** has only been tried, on examples
+or on generated nights. The proofs are about the simulation, so everything that the page draws or
+prints, and what its controls do, is only tested.
 
-These are proved, for every input. In this first list, a filing's range and verdict are the ones
-that it had before any review.
+### Finding the time
 
-- **A server's stamps never run backward.** No filing has an earlier stamp than one that the same
-  server took before it, even if its clock was set in between.
-- **A filing keeps the stamp and the range that its server had when it arrived,** and so its first
-  verdict. Only winding the night back or starting it over undoes a filing. The receipts are those
-  filings, each with its last review, and with none left out or changed.
-- **Marzullo's algorithm finds a range with the most votes,** and the clock aims at a time that has
-  that many.
-- **Corrections are gentle.** No poll, fault or repair moves a clock, apart from the Jump fault,
-  which only goes forward, and "Set clock". Otherwise a clock runs within 5% of its crystal's speed,
-  and between polls its correction shrinks without overshooting.
-- **A server is synchronized exactly when more than half of the sources in use agreed at its last
-  poll,** which was less than 4 seconds ago. A silent source counts against a majority.
-- **Without a majority, a server grows less sure of the time** for as long as it stays
-  unsynchronized. It steers for none of the replies, and finishes the correction that it had.
-- **A range is no wider than it has to be.** A poll with a majority sets it to run from the first to
-  the last time that no majority rules out. A poll with none widens it just enough to take in the
-  whole of every reply, and leaves it alone if there are no replies. Between polls, each end spreads
-  by 5 ms for each second that the crystal counts. A filing gets that range, rounded outward to
-  milliseconds.
-- **Only a poll with a majority ever narrows a range.**
-- **A filing is called late exactly when all of its possible times are after midnight,** and on time
-  exactly when none is.
-- **Nobody is miscalled unless their server was misled when they filed, and it takes a majority of
-  liars to mislead one.** That's more than half of the sources in use when it last synchronized,
-  however many of the rest lagged or vanished.
-- **One honest source is enough to keep a server from miscalling.** If it heard one at its last poll,
-  it miscalls no new filing, whatever happened earlier, unless more than half of the sources in use
-  are lying.
-- **An honest majority puts a server right, and keeps it sure.** While more than half of the sources
-  in use answer honestly, a server that's plugged in is synchronized and miscalls no new filing,
-  whatever the others say and whatever happened earlier. It calls a filing uncertain only within
-  1.34 s of midnight, or 0.44 s if the honest sources that don't lag are a majority by themselves.
-- **An honest source is never "Rejected",** unless more than half of the sources in use are lying. A
-  source is rejected exactly when the last poll found a majority and its reply lies wholly outside
-  the outlined range, which each poll sets to the range that it leaves. To touch an end is to be
-  inside.
-- **A fault or a repair takes effect on the source or the server that it names.** It's remembered
-  for a replay, and drops none of your moves up to that moment.
+A server counts time with a *crystal*, which drifts a little fast or slow. It makes up the gap with
+a *correction*, which is to run its clock faster or slower for a while.
 
-And these are proved of reviews:
+A server *polls* by asking the sources for the time. Each reply is a range, and is a vote for every
+time inside it and against every other. A *majority* is more than half of the sources that haven't
+been removed, so a silent source makes one harder to reach, and rules out nothing.
 
-- **A server that isn't misled when it reviews never miscalls a filing that wasn't miscalled at
-  first.** If it wasn't misled at the filing either, the reviewed range holds the true time, lies
-  within the first, and isn't contradicted.
-- **A filing that was first called on time is never called late,** even by a misled server.
-- **A review changes no clock, no stamp, and no first range or verdict,** and doesn't poll.
-- **Each synchronized server reviews all its filings afresh,** with just the look back and the three
-  cases given above, and the usual rule gives the verdict. An unsynchronized one only notes that
-  its filings were skipped. No other move changes a review, and nor does time passing. It's
-  remembered for a replay.
-- **A server never forgets that a review called a filing on time,** unless the night is wound back.
-- **Each filing's cautions follow its server's notes,** by the three rules above. Only a review
-  changes those notes. That the report and the receipt then print them is only tested.
+The Result lane under Time sources draws two ranges. The *solid range* is where the most replies
+overlap, and the clock steers for it. The *outlined range* is the server's own range as the last
+poll left it. Filings are judged by that wider one, since one small lie can pull the solid range off
+the true time.
 
-And these of setting a clock:
+**Proved**
 
-- **A synchronized server goes straight to the time that it's steering for,** and has no correction
-  left. If its last stamp is later than that time, it stops at the stamp, and steers the rest of the
-  way. The time is proved to be in the solid range under Result. That it's the middle is only tested.
-- **A server with no majority never has its clock set,** and keeps the correction that it had.
-- **Setting a clock moves no other server's reading, and changes no filing or review.**
-- **It leaves every server just as a plain poll would,** apart from that one's reading and
-  correction, and a clock uses neither to work out its range. That the whole rest of the night has
-  the same ranges and verdicts is only tested, by running generated nights both ways.
-- **No drill sets a clock.** Unless the night is wound back, a clock only goes back if you set it.
+- A server is *synchronized* exactly when a majority agreed on some time at its last poll, which was
+  less than 4 seconds ago. That holds however far the majority's time is from its own.
+- Marzullo's algorithm finds a solid range that has the most votes, and the clock aims at a time in
+  it.
+- A poll with a majority sets the server's range to run from the first to the last time that no
+  majority rules out. Nothing else ever narrows a range.
+- A poll with no majority widens the range just enough to take in every reply, if there are any. The
+  server steers for none of them, and keeps the correction that it had. It grows less sure of the
+  time for as long as it stays unsynchronized.
+- Between polls, each end of the range spreads by 5 ms for each second that the server's crystal
+  counts.
+- A source is "Rejected" exactly when the last poll found a majority and its reply is wholly outside
+  the outlined range. To touch an end is to be inside. An honest source is never rejected unless a
+  majority is lying.
 
-The proofs stop at sim/, so none covers console.stet, the report or what the views draw. They're
-about calls that return: overflows and indexes that aren't proved safe are checked at run time, and
-would panic.
+**Tested**
 
-These are only tested:
+- Servers poll every 4 seconds, and at once after any fault or repair.
+- The solid range is the whole of the overlap with the most votes, or the earlier one in a tie, and
+  the clock aims at its middle.
+- Each source's reply allows for its own margin of error, and lag widens it by the round trip.
+- A source "Agrees" if it voted for the solid range. Any other that replied and isn't rejected is
+  "Unconfirmed", as they all are when there's no majority.
 
-- That the solid range under Result is the whole of the overlap with the most votes, and the earlier
-  one in a tie. It's compared with counting the votes at every time.
-- That every server polls at once after a fault or a repair. That's proved just for "Set clock".
-- How soon a correction is finished, each source's own margin, and which of the sources that aren't
-  rejected are "Agrees" and which "Unconfirmed".
-- That a fault changes no other setting, and that a drill's faults and filings come when they're
-  due.
-- That a rewind replays the night exactly. Generated moves and rewinds are compared with running
-  the night from its start in one go.
-- What "Set clock" says of how far the reading moved.
-- The receipts' order and titles.
-- What a review says of who was skipped and how many verdicts differ, and all that's in the report.
-  The cautions of generated nights, with rewinds, are compared with a record of every review.
-- That the drags still to come are just those that the logbook will list once they've played.
-- That a touch which scrolls does nothing else, with Chromium's emulated finger and no real phone.
-  That a tap to stop a gliding page moves no slider was only tried by hand.
-- That each kind of mark has a contrast of 3 to 1 in Chromium's two schemes of forced colors.
-- All that the page shows and does: its figures, tallies, bars, charts, docket, logbook and controls.
+### Correcting and setting a clock
 
-## Where the brief was silent
+**Proved**
 
-- A filing at exactly 00:00:00.000 is on time.
-- A majority is more than half of the sources that haven't been removed, so a silent one counts
-  against it. One source is enough: with one left, it's believed, and the page warns that there's
-  none to check it.
-- A majority is believed even when it moves the time by more than any drift could.
-- With a majority, a server steers for the range with the most votes, or the earlier one in a tie,
-  but judges filings by the wider one that covers every time that no majority rules out. One small
-  lie can pull the first off the true time, which could have a timely filing called late. A silent
-  source rules out nothing.
-- A source "Agrees" if it voted for the range that's steered for. Any other that replied and isn't
-  rejected is "Unconfirmed", as they all are when there's no majority.
-- The Result lane outlines the range that the last poll left, whether or not it found a majority.
-- The range decides a verdict, and not the stamp, which can be outside it during a correction or
-  after a Jump. "Uncertainty" is half the range's width, wherever the reading is.
-- While a reading is outside its range, the card says how far ahead of or behind the nearer end it
-  is, without shifting any control. A receipt says the same of its stamp, and that the range
-  decides. Both measure in the whole milliseconds that a receipt shows, and say nothing at an end.
-- A false majority does fool a server, and losing that majority isn't enough: a misled server that
-  hears no honest source stays misled, unless its range happens to widen over the true time. The
-  page marks the verdicts that this makes wrong as miscalled, and only a review revises them.
-- Only a first verdict of "on time" is protected. One that a review gave can be made late by the next,
-  with a caution.
-- A review's count of the verdicts that differ is for the whole docket, so it includes those that a
-  skipped server changed earlier. The docket marks them "changed", and its Review filter finds them.
-- "Set clock" has no key, and can be pressed with no majority, when it still polls and is logged.
-- The report is filings-report.csv, and its lines end in CR LF.
-- A bar or an outline that runs off its axis has an open end with an arrowhead. A first range that's
-  wholly off the axis is just a faint arrowhead. Beside one, "228 s to spare" or "7 s over" has no
-  arrow of its own. The docket says that it scrolls whenever it does.
-- Servers poll every 4 seconds, and at once after any fault or repair. Drift (up to 4 ms a second)
-  and corrections are far larger than in life, so that they show in a few minutes.
+- A server's stamps never run backward. No filing has an earlier stamp than one that the same server
+  took before it, even if its clock was set in between.
+- Corrections are gentle. A clock runs within 5% of its crystal's speed, and between polls its
+  correction shrinks without overshooting. Only two things move it at once: "Jump", which goes
+  forward, and your "Set clock", which no drill ever presses.
+- "Set clock" has every server poll. If that leaves the chosen one synchronized, it goes straight to
+  the time that it's aiming at, true or not, and has no correction left.
+- If its last stamp is later than that time, it stops at the stamp and corrects the rest gently. So
+  another press sets it all the way once that time has reached the stamp.
+- If the poll finds no majority, the clock isn't set.
+- Apart from that one clock's reading and correction, a setting leaves every server, filing and
+  review just as a plain poll would. A clock uses neither of those to work out its range.
+
+**Tested**
+
+- A small gap is closed in four seconds, and a larger one at the full 5%.
+- The whole rest of a night has the same ranges and verdicts as it would with plain polls in place
+  of its settings.
+- A notice and the logbook say how far the reading moved, in the whole milliseconds that the card
+  shows, and whether it stopped at a stamp, or else that there was no majority. "Set clock" has no
+  key.
+
+### First verdicts
+
+A server is *misled* from when it believes a majority that rules out the true time, until a later
+poll puts it right. These rules are about a filing before any review.
+
+**Proved**
+
+- A filing keeps the stamp and the range that its server had when it arrived, with the range rounded
+  outward to milliseconds. Only winding the night back or starting it over undoes a filing, and the
+  receipts leave out none and change none.
+- A filing is late exactly when its whole range is after midnight, and on time exactly when none of
+  it is, so 00:00:00.000 is on time. Any other is uncertain. The stamp has no say.
+- Nobody is miscalled unless their server was misled when they filed, and it takes a majority of
+  liars to mislead one, however many of the rest lag or vanish.
+- A server that heard even one honest source at its last poll miscalls no new filing, whatever
+  happened earlier, unless a majority is lying.
+- While a majority answers honestly, a server that's plugged in is synchronized and isn't misled. It
+  leaves a filing uncertain only within 1.34 s of midnight, or 0.44 s if the honest sources that
+  don't lag are a majority by themselves.
+
+**Tested**
+
+- Filings are numbered in the order that they arrived, each with its own title.
+
+### Reviews
+
+A server *looks back* by carrying its present range back to a filing. For each second that its
+crystal has counted since then, the earliest end goes back 1.005 s and the latest 0.995 s, and the
+result is rounded outward to milliseconds. Corrections, jumps and settings don't count, and the
+true time plays no part.
+
+**Proved**
+
+- In a review, each synchronized server looks back at all its filings so far. It starts afresh from
+  their first ranges, and replaces its last review. An unsynchronized server is *skipped*, and only
+  notes that.
+- If the look back overlaps or touches the first range, the reviewed range is their overlap. If not,
+  the filing is "Contradicted", and the look back is believed alone.
+- But a filing that was first called on time is never called late, even by a misled server. Where
+  the look back would make it so, the reviewed range stretches over both, and it's contradicted and
+  uncertain.
+- The reviewed range gets its verdict by the usual rule, and those two stand until that server's
+  next review. No other move changes them, and nor does time passing.
+- A server that isn't misled when it reviews never miscalls a filing that wasn't miscalled at first.
+  If it wasn't misled at the filing either, the reviewed range holds the true time, lies within the
+  first, and isn't contradicted.
+- A review doesn't poll, and changes no clock, no stamp, and no first range or verdict.
+
+**Tested**
+
+- You can review at any time, and the night's end suggests it while any filing is uncertain or
+  miscalled.
+- The page shows the range and the verdict that stand everywhere, with the first ones beside them on
+  the receipt.
+- A notice and the logbook say who was skipped, and how many verdicts in the whole docket differ
+  from their first, including those that a skipped server changed earlier. The docket marks them
+  "changed", and its Review filter finds them.
+
+### The report
+
+A *caution* is a reason for the clerk to look twice at a verdict, and there are three of them.
+
+**Proved**
+
+- "Stamped while unsynchronized" means that its server had no majority when it came.
+- "Skipped by the last review" means that it had come before the latest review, and that review
+  skipped its server, even if an earlier one didn't.
+- "On time in an earlier review" means that some review called it on time, which a server never
+  forgets, and the verdict that stands isn't on time.
+- A filing has a caution exactly when its server's notes say so. Only a review changes the notes
+  behind the last two, unless the night is wound back.
+
+**Tested**
+
+- The report is filings-report.csv. It has a row for every filing so far, by number, whatever the
+  docket is showing. It leaves out the true times and who was miscalled, which a clerk can't know.
+- Its last column has a filing's cautions in the order above, joined by "; ". The receipt tells of
+  the first and the last of them too.
+- Its lines end in CR LF. No cell is quoted, and none begins like a spreadsheet's formula.
+
+### Moves and winding back
+
+**Proved**
+
+- A fault or a repair takes effect on the source or the server that it names.
+- Every move is remembered. Winding back keeps them all, but a new move drops those that were still
+  to come.
+- Unless the night is wound back, a clock only goes back if you set it.
+
+**Tested**
+
+- A fault changes no other setting, and a drill's faults and filings come when they're due.
+- Winding back runs the night again from its start, so it undoes every later move, and they're then
+  played again exactly.
 - The logbook lists a drag of a slider where it ended, and wherever it stood when a filing came or
-  anything else was logged. After a rewind, the moves to come list it in the same places.
-- Winding back runs the night again from its start. Your later moves are played again, until you
-  make a new one, which drops them. Moves aren't saved, so a reload loses them, and there's no undo.
+  anything else was logged. A rest of over three seconds ends a drag. After a rewind, the moves to
+  come list it in the same places.
+
+### The page
+
+**Tested**
+
+- The night plays by itself, and slows down around midnight.
+- A card's "Uncertainty" is half the width of its range. Its reading can be outside that range
+  during a correction or after a jump, and the card then says how far it is from the nearer end,
+  without shifting any control. A receipt says the same of its stamp, and that the range decides.
+  Both measure in whole milliseconds, and say nothing at an end.
+- A bar or an outline that runs off its axis has an open end with an arrowhead. A first range that's
+  wholly off the axis is just a faint arrowhead, and a label beside one, such as "228 s to spare",
+  has no arrow of its own. The docket says that it scrolls whenever it does.
+- A touch that scrolls the page does nothing else, wherever it starts. So a slider waits until the
+  finger has gone sideways, or has lifted without scrolling. A finger can only move a source's
+  slider by its handle.
+- In forced colors (high contrast), light or dark, each kind of mark has a contrast of 3 to 1, and
+  the playback bar is opaque.
+
+## Known limits
+
+Verdicts can go badly even though every rule is kept:
+
+- A majority of liars does fool a server, which stays misled while it hears no honest source, unless
+  its range happens to widen over the true time.
+- Removing dead sources, as Blackout advises, can hand the vote to a minority of liars, since two
+  liars out of five are a majority of the three that are left.
+- One source is enough to call a filing late, and though Time sources warns that there's none to
+  check it, the report doesn't.
+- A misled server reviews wrongly, and can miscall a filing that was called fairly at first, or that
+  an earlier review called on time. It can't know which review was right, so it keeps the latest.
+- A small shared lie, such as 0.300 s, can survive an honest review, because a false first range
+  that overlaps the look back goes unnoticed.
+- A second honest review can unsettle a verdict that the first had settled, because the look back
+  widens by 10 ms for each second that you wait.
+- A late filing that was first miscalled on time can only become uncertain, and the look back that
+  shows it late is on neither its receipt nor the report.
+- One filing is enough to defeat "Set clock", since a fast clock that has just stamped it can't go
+  back past that stamp.
+
+Moves are easily lost, and there's no undo:
+
+- A press that changes nothing, such as a "Set clock" with no majority, still drops the moves to
+  come.
+- "Start this drill over" drops every move at one press with no question, and it's right beside "Go
+  to 23:59:50".
+- A move at 23:56:00 can't be wound back, since no time is earlier, so only starting over undoes it.
+- Moves aren't saved, so a reload loses them.
+
+The layout has three known flaws:
+
+- On a phone held sideways, at 740 × 360, a receipt opens scrolled past its title.
+- At a width of 320 px, the rows under Time sources make the page too wide.
+- Scrollbars in Verdicts, as after a review at the night's end, push its midnight line a few pixels
+  off its label.
+
+The simulation and its checks only go so far:
+
+- Drift, which is up to 4 ms a second, and corrections are far larger than in life, so that they
+  show in a few minutes.
+- Stet's pages are experimental, and this one has only been tried in Chromium, with an emulated
+  finger and no real phone. That a tap to stop a gliding page moves no slider was only tried by
+  hand.
+- The proofs are about calls that return. An overflow or an index that isn't proved safe is checked
+  as the page runs, and would panic.
 
 ## The code
 
-In site/src, rules/ has the algorithm, the clock, the verdict and the review, and sim/ has the sources
-and the night. report.stet writes the report, console.stet has the page's state, and views/ draws it.
-Every slider is views/slider.stet, since the browser's own moves when the page is scrolled from it.
+It's all in site/src, with each file's tests beside it, and the whole page's in the app's test
+files.
+
+- rules/ has Marzullo's algorithm, the clock, the server, the verdict and the review. The figures
+  that the claims promise are in rules/promised.stet, with their reasons.
+- sim/ has the sources, the drills and the night. `Night.apply` does an action and returns what it
+  did, `Replay` winds a night back, and sim/move.stet says what counts as one drag. The proofs cover
+  these two folders.
+- report.stet writes the report, console.stet has the page's state, and views/ draws it. Every
+  slider is views/slider.stet, since the browser's own moves when the page is scrolled from it.
+
+Spec functions and the tests' slow models, such as `is_called_fairly` and `plain_night`, repeat the
+code on purpose. Keep them apart from it, so that one slip can't change both.
 
 The page uses Stet's look, icons, tabs, dialogs, toasts, tooltips, shortcuts and data table. It
 leaves out extra/zoomable, since the diagrams are read on scales that they share, and extra/panes,
-since the page scrolls and its panels stack on a phone. The rows under "Time sources" and "Verdicts"
-are lanes of a diagram on one axis, so only the docket is a data table.
+since the page scrolls and its panels stack on a phone. The rows under Time sources and Verdicts are
+lanes of a diagram on one axis, so only the docket is a data table.

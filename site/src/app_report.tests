@@ -1,9 +1,35 @@
-import test_tabs { BrowserTab, css, role }
-import ./helpers { cautions, download, download_text, go_to, open_at, open_drill, repair, tally }
+import test_tabs { BrowserTab, css, open_tab, role, wait }
+import ./helpers {
+  cautions, click_for_notice, download, download_text, go_to, open_at, open_drill, repair, tally,
+  true_time,
+}
 
 with test_tabs
 
 const header = "No.,Filing,Server,Stamped,First earliest,First latest,First verdict,Reviewed earliest,Reviewed latest,Contradicted,Verdict,Cautions"
+
+test "README.md's example runs as it's shown" {
+  tab = open_tab("/")
+  tab.set_frame_rate(4)
+  for button in ["Conspiracy", "Go to 23:59:50"] { tab.click(button) }
+  wait(40s)
+  expect true_time(tab) == "00:00:20.000" and tally(tab) == "8 1 10 4"
+  tab.click("State v. Okafor: Late, miscalled")
+  expect tab.texts(css("dialog dd"))[1..] == ["23:59:59.620", "00:00:00.685", "00:00:01.022"]
+  tab.click("Close")
+
+  repair(tab)
+  expect tab.is_visible("2 of 3 sources agree, and Civil is steering for that range.")
+  expect tally(tab) == "8 1 10 4"
+  expect click_for_notice(tab, "Review verdicts")
+    == "Review: 6 verdicts differ from their first. No server was skipped."
+  expect tally(tab) == "12 2 5 0"
+
+  lines = download(tab)
+  expect lines[0] == header
+  expect lines[12]
+    == "12,State v. Okafor,Criminal,00:00:00.846,00:00:00.685,00:00:01.022,Late,23:59:59.514,23:59:59.958,Yes,On time,"
+}
 
 test "the report has every filing by number, whatever the docket is showing" {
   tab = open_at("Conspiracy", 20_000)
